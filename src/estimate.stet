@@ -1,0 +1,51 @@
+// How many rows a player is thought to have while the tables are still being read.
+import ./rectangle { Counts, no_rows }
+
+// The true counts are somewhere from `seen` to `ceiling`. All three agree in the end.
+pub data Sizes {
+  seen: Counts,      // the player's rows that have arrived
+  estimate: Counts,  // if the unread rows are like those read so far
+  ceiling: Counts,   // if every unread row is this player's
+} where seen.is_within(estimate) and estimate.is_within(ceiling)
+
+// The sizes of a player who had `seen` of the first `scanned` rows of the two tables.
+pub fn sizes(seen: Counts, scanned: Counts, tables: Counts) -> Sizes {
+  require seen.is_within(scanned), scanned.is_within(tables)
+
+  claim result.seen == seen
+  claim if scanned == tables { result.estimate == seen and result.ceiling == seen }
+
+  Sizes {
+    seen,
+    estimate: Counts {
+      shots: scaled_up(seen.shots, scanned.shots, tables.shots),
+      defense: scaled_up(seen.defense, scanned.defense, tables.defense),
+    },
+    ceiling: Counts {
+      shots: seen.shots + (tables.shots - scanned.shots),
+      defense: seen.defense + (tables.defense - scanned.defense),
+    },
+  }
+}
+
+// The sizes of any player before a row has been read.
+pub fn unknown(tables: Counts) -> Sizes { sizes(no_rows, no_rows, tables) }
+
+fn scaled_up(seen: Size, scanned: Size, total: Size) -> Size {
+  if scanned == 0 { 0 } else { seen * total / scanned }
+}
+
+test "a player's share of the rows read is scaled up to the whole table" {
+  result = sizes(
+    Counts { shots: 30, defense: 1 },
+    Counts { shots: 100, defense: 3 },
+    Counts { shots: 1000, defense: 10 },
+  )
+  expect result.estimate == Counts { shots: 300, defense: 3 }
+  expect result.ceiling == Counts { shots: 930, defense: 8 }
+}
+
+test "before any row is read, nothing is expected and anything is possible" {
+  tables = Counts { shots: 5, defense: 7 }
+  expect unknown(tables) == Sizes { seen: no_rows, estimate: no_rows, ceiling: tables }
+}
