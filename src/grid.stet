@@ -1,0 +1,155 @@
+// The ledger of one player's pairs: which rectangles are waiting, which are lent to a worker, and
+// which are done. Every change to it is here, so that its claims hold whatever the network does.
+import ./estimate { Sizes }
+import ./rectangle { Cell, Counts, Rectangle }
+
+pub type WorkerId = Size
+
+// The most pairs that a player may be expected to have without being spread.
+pub type Limit = Int where it >= 1
+
+// One attempt to have a worker join a rectangle. Its number is never used again.
+pub data Lease { number: Int, worker: WorkerId, rectangle: Rectangle }
+
+pub type Grid {
+  pub readonly home: WorkerId,
+  pub readonly limit: Limit,
+  pub readonly sizes: Sizes,
+  pub readonly waiting: List<Rectangle>,
+  pub readonly running: Map<Int, Lease> = Map(),
+  pub readonly done: List<Lease> = [],
+}
+  // Each pair that the player may yet have is in exactly one rectangle, and no other pair is.
+  claim every cell: Cell {
+    holders(@waiting, cell) + leases_of(@running.values(), cell) + leases_of(@done, cell)
+      == Int(@sizes.ceiling.has(cell))
+  }
+  // No work is started before all of its rows have arrived.
+  claim every _, lease in @running { lease.rectangle.is_within(@sizes.seen) }
+  claim every lease in @done { lease.rectangle.is_within(@sizes.seen) }
+
+spec fn holders(rectangles: [Rectangle], cell: Cell) -> Int {
+  rectangles.count(each => each.has(cell))
+}
+
+spec fn leases_of(leases: [Lease], cell: Cell) -> Int {
+  leases.count(lease => lease.rectangle.has(cell))
+}
+
+spec fn exceeds(rows: Counts, limit: Int) -> Bool { rows.shots * rows.defense > limit }
+
+pub fn Grid.new(home: WorkerId, limit: Limit, tables: Counts) -> Grid {
+  var waiting = List<Rectangle>()
+  if rectangle.covering(tables) is some(whole) { waiting.push(whole) }
+  Grid { home, limit, sizes: estimate.unknown(tables), waiting }
+}
+
+pub fn Grid.is_heavy(self) -> Bool { @sizes.estimate.pairs() > @limit }
+
+pub fn Grid.is_finished(self) -> Bool {
+  // In a finished grid, each of the player's pairs is in exactly one accepted result.
+  claim if result {
+    every cell: Cell { leases_of(@done, cell) == Int(@sizes.seen.has(cell)) }
+  }
+
+  @sizes.seen == @sizes.ceiling and @waiting.is_empty() and @running.is_empty()
+}
+
+// Redraws the waiting rectangles for new sizes. None of their rows has been copied yet, so their
+// old cuts are undone and made afresh. Rectangles that are running or done stay as they are.
+pub fn Grid.reshape(edit self, sizes: Sizes) {
+  require @sizes.seen.is_within(sizes.seen), sizes.ceiling.is_within(@sizes.ceiling)
+
+  claim @sizes == sizes and @done == old @done and identical(@running, old @running)
+
+  // Nothing is cut unless the estimate exceeds the limit.
+  claim exceeds(sizes.estimate, @limit) or @waiting.size <= (old @waiting).size
+
+  wholes = merge_neighbors(@waiting, sizes.ceiling)
+  @sizes = sizes
+  @waiting = if sizes.estimate.pairs() > @limit { cut_all(wholes, sizes, @limit) } else { wholes }
+}
+
+// Drops what lies beyond the ceiling, and merges what's left. Cutting leaves two halves next to
+// each other in the list, so only neighbors in the list are tried.
+fn merge_neighbors(rectangles: [Rectangle], ceiling: Counts) -> List<Rectangle> {
+  claim result.size <= rectangles.size
+  claim every cell: Cell {
+    holders(result, cell) == if ceiling.has(cell) { holders(rectangles, cell) } else { 0 }
+  }
+
+  var wholes = List<Rectangle>()
+  for at, next in rectangles {
+    invariant every cell: Cell {
+      holders(wholes, cell) == if ceiling.has(cell) { holders(rectangles[..at], cell) } else { 0 }
+    }
+
+    var whole = next.clipped(ceiling) else continue
+    while wholes.last() is some(last) and last.merged(whole) is some(larger) {
+      invariant every cell: Cell {
+        holders(wholes, cell) + Int(whole.has(cell))
+          == if ceiling.has(cell) { holders(rectangles[..at + 1], cell) } else { 0 }
+      }
+
+      whole = larger
+      _ = wholes.pop()
+    }
+
+    wholes.push(whole)
+  }
+
+  wholes
+}
+
+fn cut_all(wholes: [Rectangle], sizes: Sizes, limit: Limit) -> List<Rectangle> {
+  claim every cell: Cell { holders(result, cell) == holders(wholes, cell) }
+
+  var pieces = List<Rectangle>()
+  for whole in wholes { cut_to_fit(whole, sizes, limit, edit pieces) }
+  pieces
+}
+
+// Halves a rectangle until no piece is expected to exceed the limit. A piece that no pair has
+// arrived in is left whole for now, since an early estimate can be far too high.
+fn cut_to_fit(whole: Rectangle, sizes: Sizes, limit: Limit, edit pieces: List<Rectangle>) {
+  claim every cell: Cell {
+    holders(pieces, cell) == holders(old pieces, cell) + Int(whole.has(cell))
+  }
+
+  is_too_large = whole.clipped(sizes.estimate) is some(expected) and expected.pairs() > limit
+  has_arrivals = whole.clipped(sizes.seen) is not none
+  if is_too_large and has_arrivals and whole.cut(sizes.estimate) is some((first, second)) {
+    cut_to_fit(first, sizes, limit, edit pieces)
+    cut_to_fit(second, sizes, limit, edit pieces)
+  } else {
+    pieces.push(whole)
+  }
+}
+
+// Lends a rectangle whose rows have all arrived, if there is one and this worker may have it.
+pub fn Grid.lend(edit self, number: Int, worker: WorkerId) -> Lease? {
+  require not @running.has(number)
+
+  // Pairs leave their home only if their estimated count exceeds the limit.
+  claim (result is not none)
+    == ((worker == @home or exceeds(@sizes.estimate, @limit))
+      and (old @waiting).any(each => each.is_within(@sizes.seen)))
+  claim @running.get(number) == result
+  claim if result is some(lease) { lease.worker == worker and lease.number == number }
+
+  if worker != @home and not @is_heavy() { return none }
+  at = try @waiting.find_last_where(each => each.is_within(@sizes.seen))
+  lease = Lease { number, worker, rectangle: @waiting.remove(at) }
+  @running[number] = lease
+  lease
+}
+
+// Accepts a lease's result. Returns none if it was already accepted, or was taken back.
+pub fn Grid.accept(edit self, number: Int) -> Lease? {
+  claim result == (old @running).get(number) and not @running.has(number)
+  claim @done == if result is some(lease) { old @done + [lease] } else { old @done }
+
+  lease = try @running.swap_remove(number)
+  @done.push(lease)
+  lease
+}

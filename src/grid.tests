@@ -1,0 +1,99 @@
+fn counts(shots: Size, defense: Size) -> Counts { Counts { shots, defense } }
+
+// A grid at worker 0, for a player whose rows have all arrived.
+fn settled(seen: Counts, limit: Limit) -> Grid {
+  var grid = Grid.new(0, limit, seen)
+  grid.reshape(estimate.sizes(seen, seen, seen))
+  grid
+}
+
+fn Grid.shapes(self) -> List<Counts> { @waiting.map(each => each.sides()) }
+
+test "a player at the limit stays whole and at home" {
+  var grid = settled(counts(6, 4), 24)
+  expect grid.shapes() == [counts(6, 4)]
+  expect grid.lend(0, 1) is none
+  expect grid.lend(0, 0) is not none
+}
+
+test "a player one pair over the limit is cut and may be spread" {
+  var grid = settled(counts(6, 4), 23)
+  expect grid.shapes() == [counts(3, 4), counts(3, 4)]
+  expect grid.lend(0, 1) is not none
+}
+
+test "the grid turns when the other side proves to be the longer one" {
+  tables = counts(100, 100)
+  var grid = Grid.new(0, 40, tables)
+  grid.reshape(estimate.sizes(counts(4, 1), counts(25, 25), tables))
+  expect grid.shapes() == [counts(8, 76), counts(71, 76)]
+  grid.reshape(estimate.sizes(counts(4, 20), tables, tables))
+  expect grid.shapes() == [counts(4, 10), counts(4, 10)]
+}
+
+test "a player who only looked heavy is put back together" {
+  tables = counts(100, 100)
+  var grid = Grid.new(0, 40, tables)
+  grid.reshape(estimate.sizes(counts(2, 2), counts(2, 2), tables))
+  expect grid.is_heavy() and grid.waiting.size > 1
+  grid.reshape(estimate.sizes(counts(5, 8), tables, tables))
+  expect not grid.is_heavy() and grid.shapes() == [counts(5, 8)]
+}
+
+test "a wild early estimate makes few rectangles" {
+  tables = counts(1_000_000, 1_000_000)
+  var grid = Grid.new(0, 1, tables)
+  grid.reshape(estimate.sizes(counts(1, 1), counts(1, 1), tables))
+  expect grid.waiting.size <= 41
+}
+
+test "a result is accepted once" {
+  var grid = settled(counts(2, 2), 4)
+  lease = grid.lend(7, 0)
+  expect not grid.is_finished()
+  expect grid.accept(7) == lease
+  expect grid.accept(7) is none
+  expect grid.is_finished()
+}
+
+type Few = Int where 0 <= it <= 5
+type SmallLimit = Int where 1 <= it <= 30
+type Step = arrive(mine: (Few, Few), others: (Few, Few)) | lend | accept(Few)
+type Steps = List<Step> where it.size <= 20
+
+test "any history ends with each pair done once, within the limit" (
+  steps: Steps,
+  limit: SmallLimit,
+) {
+  var tables = rectangle.no_rows
+  for step in steps {
+    if step is :arrive(mine, others) {
+      tables = tables.plus(counts(mine.0 + others.0, mine.1 + others.1))
+    }
+  }
+
+  var grid = Grid.new(0, limit, tables), seen = rectangle.no_rows, scanned = seen, next = 0
+  for step in steps {
+    match step {
+      :arrive(mine, others) => {
+        seen = seen.plus(counts(mine.0, mine.1))
+        scanned = scanned.plus(counts(mine.0 + others.0, mine.1 + others.1))
+        grid.reshape(estimate.sizes(seen, scanned, tables))
+      }
+      :lend => if grid.lend(next, 1) is not none { next += 1 }
+      :accept(number) => _ = grid.accept(number)
+    }
+  }
+
+  while grid.lend(next, 0) is not none { next += 1 }
+  for number in 0..next { _ = grid.accept(number) }
+
+  expect grid.is_finished()
+  expect grid.done.all(lease => lease.rectangle.pairs() <= limit)
+  expect grid.done.sum(lease => lease.rectangle.pairs()) == seen.shots * seen.defense
+  for shot in 0..seen.shots {
+    for defense in 0..seen.defense {
+      expect grid.done.count(lease => lease.rectangle.has(Cell { shot, defense })) == 1
+    }
+  }
+}
