@@ -1,0 +1,76 @@
+// The two input tables and the joined one, and their form as CSV.
+import csv
+import ./rectangle { Counts, Rectangle }
+
+pub const key_column = "player"
+
+// `cells` holds every column but the player's.
+pub data Row { player: Text, cells: List<Text> }
+
+// Rows never change, so all the simulated copies of one share its memory.
+pub data Table { columns: List<Text>, rows: List<Frozen<Row>> }
+
+// Some rows from each table.
+pub data Rows { shots: List<Frozen<Row>> = [], defense: List<Frozen<Row>> = [] }
+
+// A row of the joined table.
+pub data Pair { shot: Frozen<Row>, defense: Frozen<Row> }
+
+pub fn Rows.counts(self) -> Counts { Counts { shots: @shots.size, defense: @defense.size } }
+
+// Given one player's rows, returns those that a rectangle of that player's pairs needs.
+pub fn Rows.needed_by(self, area: Rectangle) -> Rows {
+  require area.is_within(@counts())
+
+  claim result.shots.size == area.shots.end - area.shots.start
+  claim result.defense.size == area.defense.end - area.defense.start
+  claim every at, row in result.shots { row == @shots[area.shots.start + at] }
+  claim every at, row in result.defense { row == @defense[area.defense.start + at] }
+
+  Rows {
+    shots: copy @shots[area.shots.start..area.shots.end],
+    defense: copy @defense[area.defense.start..area.defense.end],
+  }
+}
+
+pub data NoKeyColumn {}
+
+NoKeyColumn is Shown {
+  fn text(self) -> LogLine { "the first line has no column named player" }
+}
+
+pub fn parse(text: Str) -> Table {
+  var reader = csv.named_reader(text, ',')
+  key_at = reader.names.find(key_column) else fail NoKeyColumn {}
+  var columns = copy reader.names, rows = List<Frozen<Row>>()
+  _ = columns.remove(key_at)
+  while reader.next() {
+    var cells = copy reader.row
+    player = cells.remove(key_at)
+    rows.push(Frozen.of(Row { player, cells }))
+  }
+
+  Table { columns, rows }
+}
+
+// The first line of the joined table. The prefixes keep the two tables' columns apart.
+pub fn joined_header(shots: Table, defense: Table) -> Text {
+  var writer = new_writer()
+  writer.write_cell(key_column)
+  for column in shots.columns { writer.write_cell("shot_{column}") }
+  for column in defense.columns { writer.write_cell("defense_{column}") }
+  writer.take_text()
+}
+
+// Passes the pairs to `add` as lines of the joined table.
+pub fn write_pairs<E>(pairs: [Pair], add: fn([u8]) fails E) {
+  var writer = new_writer()
+  for pair in pairs {
+    writer.write_cell(pair.shot.player)
+    for cell in pair.shot.cells { writer.write_cell(cell) }
+    for cell in pair.defense.cells { writer.write_cell(cell) }
+    add(writer.take_text())
+  }
+}
+
+fn new_writer() -> csv.Writer { csv.Writer.for_programs(',', line_ending: :lf) }
