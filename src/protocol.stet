@@ -1,0 +1,45 @@
+// What workers say to each other, and the settings that they all share. Any message may be lost,
+// repeated, or overtaken by a later one.
+import fnv
+import ./grid { Limit, WorkerId }
+import ./rectangle { Counts }
+import ./tables { Rows }
+
+// A moment of simulated time.
+pub type Tick = Int
+
+pub type WorkerCount = Int where 1 <= it <= 1000
+pub type Speed = u32 where it >= 1
+pub type Delay = u16 where it >= 1
+
+pub data Cluster {
+  workers: WorkerCount,
+  limit: Limit,
+  speed: Speed,    // the pairs that a worker joins in one turn
+  delay: Delay,    // the most ticks that a message takes
+  tables: Counts,  // the rows in each whole table
+}
+
+// The worker that ordinary division by player would give all of this player's pairs to. Here it
+// collects the player's rows and keeps the player's grid.
+pub fn Cluster.home_of(self, player: Str) -> WorkerId {
+  // FNV's low bits depend only on the low bits of each byte, so the high ones are folded in.
+  hash = fnv.hash_32(player)
+  Int(hash ^ (hash >> 16)) % @workers
+}
+
+// An answer that takes longer than this has been lost.
+pub fn Cluster.round_trip(self) -> Tick { 2 * Int(@delay) + 1 }
+
+pub type Message =
+  | batch(chunk: Int, rows: Rows, scanned: Counts)  // a home's rows, of so many that were scanned
+  | stored(chunk: Int)                              // the home has that batch on its disk
+
+pub data Letter { from: WorkerId, to: WorkerId, message: Message }
+
+// Collects what a worker sends in one step. It leaves only after the step's changes are on disk.
+pub data Outbox { worker: WorkerId, letters: List<Letter> = [] }
+
+pub fn Outbox.send(edit self, to: WorkerId, take message: Message) {
+  @letters.push(Letter { from: @worker, to, message })
+}
