@@ -34,6 +34,11 @@ pub fn Cluster.round_trip(self) -> Tick { 2 * Int(@delay) + 1 }
 pub type Message =
   | batch(chunk: Int, rows: Rows, scanned: Counts)  // a home's rows, of so many that were scanned
   | stored(chunk: Int)                              // the home has that batch on its disk
+  | assign(lease: Int, rows: Rows)                  // pair each of these shots with each event
+  | ask(lease: Int)                                 // how is it going? One of these three answers:
+  | working(lease: Int)
+  | finished(lease: Int)                            // the result is on the joiner's disk
+  | unknown(lease: Int)                             // the rows never came, or were lost in a crash
 
 pub data Letter { from: WorkerId, to: WorkerId, message: Message }
 

@@ -1,0 +1,53 @@
+// A worker's second role: it joins the rectangles that homes lend it, oldest first. A result stays
+// on this worker's disk, and is part of the joined table only if its home accepts it.
+import ./grid { WorkerId }
+import ./job { Job }
+import ./protocol { Cluster, Outbox }
+import ./tables { Pair, Rows }
+
+// Each home numbers its own leases.
+pub data Ticket { home: WorkerId, lease: Int }
+
+type Memory { jobs: Map<Ticket, Job> = Map(), queue: Deque<Ticket> = Deque() }
+
+pub type Joiner {
+  cluster: Cluster,
+  pub readonly saved: Map<Ticket, List<Pair>> = Map(),
+  memory: Memory = Memory {},
+}
+
+pub fn Joiner.new(cluster: Cluster) -> Joiner { Joiner { cluster } }
+
+pub fn Joiner.on_assign(edit self, ticket: Ticket, rows: Rows) {
+  if @saved.has(ticket) or @memory.jobs.has(ticket) { return }
+  @memory.jobs[ticket] = Job.new(rows)
+  @memory.queue.push_back(ticket)
+}
+
+pub fn Joiner.on_ask(self, ticket: Ticket, edit out: Outbox) {
+  if @saved.has(ticket) {
+    out.send(ticket.home, :finished(ticket.lease))
+  } else if @memory.jobs.has(ticket) {
+    out.send(ticket.home, :working(ticket.lease))
+  } else {
+    out.send(ticket.home, :unknown(ticket.lease))
+  }
+}
+
+// Takes one turn, and returns the number of pairs that it made.
+pub fn Joiner.work(edit self, edit out: Outbox) -> Int {
+  var made = 0
+  while made < @cluster.speed and @memory.queue.pop_front() is some(ticket) {
+    var current = @memory.jobs.swap_remove(ticket) else panic("a queued ticket has a job")
+    made += current.advance(@cluster.speed - made)
+    if current.pairs_left() == 0 {
+      @saved[ticket] = current.pairs
+      out.send(ticket.home, :finished(ticket.lease))
+    } else {
+      @memory.jobs[ticket] = current
+      @memory.queue.push_front(ticket)
+    }
+  }
+
+  made
+}
