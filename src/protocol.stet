@@ -42,9 +42,15 @@ pub type Message =
 
 pub data Letter { from: WorkerId, to: WorkerId, message: Message }
 
+// What a worker tells the simulation for its report. No other worker hears of it.
+pub type Event =
+  | reshaped(player: Text, estimate: Counts, waiting: Size)
+
 // Collects what a worker sends in one step. It leaves only after the step's changes are on disk.
-pub data Outbox { worker: WorkerId, letters: List<Letter> = [] }
+pub data Outbox { worker: WorkerId, letters: List<Letter> = [], events: List<Event> = [] }
 
 pub fn Outbox.send(edit self, to: WorkerId, take message: Message) {
   @letters.push(Letter { from: @worker, to, message })
 }
+
+pub fn Outbox.note(edit self, take event: Event) { @events.push(event) }

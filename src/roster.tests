@@ -1,0 +1,34 @@
+import ./samples
+
+fn new_roster(limit: Int) -> Roster {
+  Roster.new(0, samples.cluster(1, limit, samples.rows("aaabbbbb", "aabb")))
+}
+
+fn Roster.receive(edit self, chunk: Int, shots: Str, defense: Str) -> Outbox {
+  var out = Outbox { worker: 0 }
+  rows = samples.rows(shots, defense)
+  @store(0, chunk, rows, rows.counts())
+  _ = @revise(edit out)
+  out
+}
+
+test "an early lead looks heavy, until the true sizes show who the star is" {
+  var roster = new_roster(8)
+  out = roster.receive(0, "aaab", "aa")
+  expect roster.players["a"].grid.is_heavy() and not roster.players["b"].grid.is_heavy()
+  expect out.events == [:reshaped("a", Counts { shots: 6, defense: 4 }, 3)]
+  expect not roster.is_settled()
+
+  _ = roster.receive(1, "bbbb", "bb")
+  expect roster.players["b"].grid.is_heavy() and not roster.players["a"].grid.is_heavy()
+  expect roster.players["a"].grid.waiting.size == 1
+  expect roster.is_settled()
+}
+
+test "a repeated batch adds no rows" {
+  var roster = new_roster(8)
+  _ = roster.receive(1, "aaab", "aa")
+  _ = roster.receive(1, "aaab", "aa")
+  expect roster.players["a"].rows.counts() == Counts { shots: 3, defense: 2 }
+  expect not roster.is_settled()
+}
