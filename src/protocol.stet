@@ -1,7 +1,7 @@
 // What workers say to each other, and the settings that they all share. Any message may be lost,
 // repeated, or overtaken by a later one.
 import fnv
-import ./grid { Limit, WorkerId }
+import ./grid { Lease, Limit, WorkerId }
 import ./rectangle { Counts }
 import ./tables { Rows }
 
@@ -45,6 +45,8 @@ pub data Letter { from: WorkerId, to: WorkerId, message: Message }
 // What a worker tells the simulation for its report. No other worker hears of it.
 pub type Event =
   | reshaped(player: Text, estimate: Counts, waiting: Size)
+  | lent(player: Text, lease: Lease, estimate: Counts)
+  | accepted(player: Text, lease: Lease)
 
 // Collects what a worker sends in one step. It leaves only after the step's changes are on disk.
 pub data Outbox { worker: WorkerId, letters: List<Letter> = [], events: List<Event> = [] }

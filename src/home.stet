@@ -1,0 +1,148 @@
+// A worker's third role: it's the home of some players. It lends their rectangles out, follows each
+// loan, and accepts one result for each rectangle.
+import ./grid { Lease, WorkerId }
+import ./protocol { Cluster, Outbox, Tick }
+import ./rectangle { Counts }
+import ./roster { Roster }
+import ./tables { Rows }
+
+type Loan { player: Text, lease: Lease, sent_at: Tick }
+
+// What this home knows of a worker.
+type Peer { pairs_lent: Int = 0 }
+
+type Memory {
+  loans: Map<Int, Loan> = Map(),
+  peers: List<Peer>,
+  // The players who may have a rectangle to lend. Light ones can only go to this worker, so they
+  // have a queue of their own, and don't hold the heavy ones up.
+  light: Deque<Text> = Deque(),
+  heavy: Deque<Text> = Deque(),
+}
+
+pub type Home {
+  id: WorkerId,
+  cluster: Cluster,
+  pub readonly roster: Roster,
+  next_lease: Int = 0,
+  memory: Memory,
+}
+
+pub fn Home.new(id: WorkerId, cluster: Cluster) -> Home {
+  memory = Memory { peers: List.filled(cluster.workers, Peer {}) }
+  Home { id, cluster, roster: Roster.new(id, cluster), memory }
+}
+
+pub fn Home.is_finished(self) -> Bool {
+  @roster.is_settled()
+    and @memory.loans.is_empty()
+    and @memory.light.is_empty()
+    and @memory.heavy.is_empty()
+}
+
+pub fn Home.on_batch(
+  edit self,
+  from: WorkerId,
+  chunk: Int,
+  rows: Rows,
+  scanned: Counts,
+  edit out: Outbox,
+) {
+  @roster.store(from, chunk, rows, scanned)
+  out.send(from, :stored(chunk))
+}
+
+pub fn Home.on_finished(edit self, number: Int, edit out: Outbox) {
+  loan = @close_loan(number) else return
+  lease = @roster.players[loan.player].grid.accept(number) else panic("a loan is running")
+  out.note(:accepted(loan.player, lease))
+}
+
+pub fn Home.on_unknown(edit self, number: Int, now: Tick, edit out: Outbox) {
+  loan = @memory.loans.get(number) else return
+
+  // If the rows were sent lately, this answer may be older than they are.
+  if now - loan.sent_at >= @cluster.round_trip() { @send_rows(number, now, edit out) }
+}
+
+pub fn Home.tick(edit self, now: Tick, edit out: Outbox) {
+  for player in @roster.revise(edit out) { @enqueue(player) }
+  if now % @cluster.round_trip() == 0 { @ask_about_loans(now, edit out) }
+  @lend_light(now, edit out)
+  @lend_heavy(now, edit out)
+}
+
+fn Home.ask_about_loans(self, now: Tick, edit out: Outbox) {
+  for number, loan in @memory.loans {
+    if now - loan.sent_at >= @cluster.round_trip() { out.send(loan.lease.worker, :ask(number)) }
+  }
+}
+
+fn Home.enqueue(edit self, player: Str) {
+  edit queue = if @is_heavy(player) { @memory.heavy } else { @memory.light }
+  queue.push_back(player)
+}
+
+fn Home.is_heavy(self, player: Str) -> Bool { @roster.players[player].grid.is_heavy() }
+
+// A player whose estimate has crossed the limit is in the other queue by now, so in both of these
+// loops the old entry is just dropped.
+fn Home.lend_light(edit self, now: Tick, edit out: Outbox) {
+  while @has_room(@id) and @memory.light.pop_front() is some(player) {
+    if not @is_heavy(player) and @lend(player, @id, now, edit out) { @enqueue(player) }
+  }
+}
+
+fn Home.lend_heavy(edit self, now: Tick, edit out: Outbox) {
+  while not @memory.heavy.is_empty() and @least_loaded() is some(worker) {
+    player = @memory.heavy.pop_front() else panic("the queue isn't empty")
+    if @is_heavy(player) and @lend(player, worker, now, edit out) { @enqueue(player) }
+  }
+}
+
+// A worker is lent enough to stay busy while it waits for more. The rest is held back, so that it
+// can still be reshaped, and so that it goes to whoever finishes first.
+fn Home.has_room(self, worker: WorkerId) -> Bool {
+  @memory.peers[worker].pairs_lent < max(@cluster.limit, @cluster.speed * @cluster.round_trip())
+}
+
+// Ties go to the first worker from this one on, so that the homes don't all choose the same one.
+fn Home.least_loaded(self) -> WorkerId? {
+  var best: WorkerId? = none
+  for offset in 0..@cluster.workers {
+    worker = (@id + offset) % @cluster.workers
+    load = @memory.peers[worker].pairs_lent
+    is_lighter = if best is some(other) { load < @memory.peers[other].pairs_lent } else { true }
+    if is_lighter and @has_room(worker) { best = worker }
+  }
+
+  best
+}
+
+// Returns false if none of the player's rectangles is ready.
+fn Home.lend(edit self, player: Str, worker: WorkerId, now: Tick, edit out: Outbox) -> Bool {
+  lease = @roster.players[player].grid.lend(@next_lease, worker) else return false
+  @next_lease += 1
+  @open_loan(player, lease, now)
+  @send_rows(lease.number, now, edit out)
+  out.note(:lent(player, lease, @roster.players[player].grid.sizes.estimate))
+  true
+}
+
+fn Home.send_rows(edit self, number: Int, now: Tick, edit out: Outbox) {
+  edit loan = @memory.loans[number]
+  rows = @roster.players[loan.player].rows.needed_by(loan.lease.rectangle)
+  out.send(loan.lease.worker, :assign(number, rows))
+  loan.sent_at = now
+}
+
+fn Home.open_loan(edit self, player: Str, lease: Lease, now: Tick) {
+  @memory.loans[lease.number] = Loan { player, lease, sent_at: now }
+  @memory.peers[lease.worker].pairs_lent += lease.rectangle.pairs()
+}
+
+fn Home.close_loan(edit self, number: Int) -> Loan? {
+  loan = try @memory.loans.swap_remove(number)
+  @memory.peers[loan.lease.worker].pairs_lent -= loan.lease.rectangle.pairs()
+  loan
+}

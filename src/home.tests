@@ -1,0 +1,68 @@
+import ./grid { Limit }
+import ./samples
+
+data Assignment { to: WorkerId, lease: Int, rows: Rows }
+
+fn assignments(out: Outbox) -> List<Assignment> {
+  out.letters.filter_map(letter => {
+    :assign(lease, rows) = letter.message else return none
+    Assignment { to: letter.to, lease, rows }
+  })
+}
+
+// Worker 0 of three, which has received both tables whole.
+fn home_with(input: Rows, limit: Limit) -> Home {
+  var home = Home.new(0, samples.cluster(3, limit, input)), out = Outbox { worker: 0 }
+  home.on_batch(1, 0, input, input.counts(), edit out)
+  home
+}
+
+fn Home.step(edit self, now: Tick) -> Outbox {
+  var out = Outbox { worker: 0 }
+  @tick(now, edit out)
+  out
+}
+
+test "light players are joined at home, though other workers are idle" {
+  var home = home_with(samples.rows("aabc", "aabd"), 4)
+  expect assignments(home.step(0)).map(each => each.to) == [0, 0]
+}
+
+test "a heavy player is spread, and each worker gets just its rectangle's rows" {
+  input = samples.rows("aaaaaa", "aa")
+  var home = home_with(input, 6)
+  expect assignments(home.step(0)) == [
+    Assignment {
+      to: 0,
+      lease: 0,
+      rows: Rows { shots: copy input.shots[3..], defense: input.defense },
+    },
+    Assignment {
+      to: 1,
+      lease: 1,
+      rows: Rows { shots: copy input.shots[..3], defense: input.defense },
+    },
+  ]
+}
+
+test "rectangles are held back until a worker finishes one" {
+  var home = home_with(samples.rows("aaaaaaaa", "aaaa"), 8), out = Outbox { worker: 0 }
+  expect assignments(home.step(0)).map(each => each.to) == [0, 1, 2]
+  expect assignments(home.step(1)).is_empty()
+  home.on_finished(1, edit out)
+  expect assignments(home.step(2)).map(each => each.to) == [1]
+
+  expect not home.is_finished()
+  for number in 0..4 { home.on_finished(number, edit out) }
+  _ = home.step(3)
+  expect home.is_finished() and out.events.size == 4
+}
+
+test "rows that never came are sent again, once for a repeated answer" {
+  var home = home_with(samples.rows("a", "a"), 4), out = Outbox { worker: 0 }
+  first = assignments(home.step(0))
+  expect home.step(3).letters.map(letter => letter.message) == [:ask(0)]
+  home.on_unknown(0, 5, edit out)
+  home.on_unknown(0, 5, edit out)
+  expect assignments(out) == first
+}
