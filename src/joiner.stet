@@ -12,7 +12,7 @@ type Memory { jobs: Map<Ticket, Job> = Map(), queue: Deque<Ticket> = Deque() }
 
 pub type Joiner {
   cluster: Cluster,
-  pub readonly saved: Map<Ticket, List<Pair>> = Map(),
+  saved: Map<Ticket, List<Pair>> = Map(),
   memory: Memory = Memory {},
 }
 
@@ -50,4 +50,9 @@ pub fn Joiner.work(edit self, edit out: Outbox) -> Int {
   }
 
   made
+}
+
+// Hands over a saved result, once the join has ended.
+pub fn Joiner.collect(edit self, ticket: Ticket) -> List<Pair> {
+  @saved.swap_remove(ticket) else panic("an accepted result is saved, and is collected once")
 }

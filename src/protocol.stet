@@ -47,6 +47,7 @@ pub type Event =
   | reshaped(player: Text, estimate: Counts, waiting: Size)
   | lent(player: Text, lease: Lease, estimate: Counts)
   | accepted(player: Text, lease: Lease)
+  | joined(pairs: Int)
 
 // Collects what a worker sends in one step. It leaves only after the step's changes are on disk.
 pub data Outbox { worker: WorkerId, letters: List<Letter> = [], events: List<Event> = [] }

@@ -1,0 +1,125 @@
+import ./protocol { Event }
+import ./rectangle { Counts }
+import ./samples
+
+data Run { outcome: Outcome, events: List<Event> }
+
+fn label(shot: Row, event: Row) -> Text {
+  "{shot.player}{shot.cells[0]} {event.player}{event.cells[0]}"
+}
+
+// The join as the spec defines it.
+fn nested_loops(input: Rows) -> List<Text> {
+  var labels = List<Text>()
+  for shot in input.shots {
+    for event in input.defense {
+      if shot.player == event.player { labels.push(label(shot, event)) }
+    }
+  }
+
+  labels.sorted()
+}
+
+// Runs a join, and checks the rules in NOTES.md at each tick and at the end.
+fn checked_run(cluster: Cluster, faults: Faults, input: Rows) -> Run {
+  var events = List<Event>(), lent = Map<Ticket, (Text, grid.Lease)>()
+  outcome = run(cluster, faults, input, (now, out) => {
+    expect now < 100_000
+    events.extend(out.events)
+    for event in out.events {
+      :lent(player, lease, estimate) = event else continue
+      ticket = Ticket { home: out.worker, lease: lease.number }
+      expect not lent.has(ticket)
+      lent[ticket] = (player, lease)
+      expect lease.rectangle.pairs() <= cluster.limit
+      expect lease.worker == out.worker or estimate.shots * estimate.defense > cluster.limit
+    }
+
+    for letter in out.letters {
+      :assign(number, rows) = letter.message else continue
+      (player, lease) = lent[Ticket { home: letter.from, lease: number }]
+      expect letter.to == lease.worker and rows.counts() == lease.rectangle.sides()
+      expect (rows.shots + rows.defense).all(row => row.player == player)
+    }
+  })
+
+  joined = outcome.parts.flat_map(part => part.pairs.map(pair => label(pair.shot, pair.defense)))
+  expect joined.sorted() == nested_loops(input)
+  Run { outcome, events }
+}
+
+// Player a has 30 shots and 20 defensive events, and b, c and d have a few each.
+fn one_star() -> Rows {
+  samples.rows("aaabaaac".repeat(5), "aabad".repeat(5) + "aaaaa")
+}
+
+test "a star's pairs are shared evenly among all the workers" {
+  input = one_star()
+  result = checked_run(samples.cluster(4, 25, input), Faults {}, input)
+  for id in 0..4 {
+    kept = result.outcome.parts.sum(part => if part.worker == id { part.pairs.size } else { 0 })
+    expect 120 <= kept <= 190
+  }
+}
+
+test "with a limit that nobody reaches, it's ordinary division by player" {
+  input = one_star()
+  result = checked_run(samples.cluster(4, 40 * 30, input), Faults {}, input)
+  expect result.outcome.parts.map(part => part.pairs.size).sorted() == [25, 600]
+  expect result.outcome.grids.all((_, each) => each.done.all(lease => lease.worker == each.home))
+}
+
+test "work starts before the tables are read, and the grid is reshaped around it" {
+  input = samples.rows("ab".repeat(20) + "a".repeat(40), "a".repeat(40) + "c".repeat(40))
+  result = checked_run(samples.cluster(1, 30, input), Faults {}, input)
+  truth = Counts { shots: 60, defense: 40 }
+  first_loan = result.events.find_where(event => event is :lent(..)) else panic("nothing was lent")
+  expect result.events[first_loan] is :lent(_, _, estimate) and estimate != truth
+  expect result.events[first_loan..].any(event => event is :reshaped("a", ..))
+}
+
+test "empty tables, and tables with no player in common, have no pairs" {
+  input = samples.rows(each("", "aab"), each("", "cc"))
+  expect checked_run(samples.cluster(3, 1, input), Faults {}, input).outcome.parts.is_empty()
+}
+
+test "a network that loses nearly everything only delays the join" {
+  input = samples.rows("aaaaab", "aaab")
+  faults = Faults { seed: each(0..3), network: Unreliability { loss: 90, repeats: 100 } }
+  _ = checked_run(samples.cluster(3, 2, input), faults, input)
+}
+
+// Generated tables are made of streaks, so that early estimates are often far off.
+type Name = a | b | c
+type StreakLength = Int where 1 <= it <= 14
+type Streaks = List<(Name, StreakLength)> where it.size <= 5
+
+type Setup { workers: Int, limit: Int, speed: u32, delay: u16, loss: Int, repeats: Int }
+  where 1 <= workers <= 6,
+    1 <= limit <= 200,
+    1 <= speed <= 20,
+    1 <= delay <= 4,
+    0 <= loss <= 50,
+    0 <= repeats <= 100
+
+fn letters(streaks: Streaks) -> Text {
+  streaks.map(((name, length)) => name.name.repeat(length)).join("")
+}
+
+test "any run agrees with nested loops" (
+  shots: Streaks,
+  defense: Streaks,
+  setup: Setup,
+  seed: Int,
+) {
+  set_time_limit(120s)
+  input = samples.rows(letters(shots), letters(defense))
+  cluster = Cluster {
+    ..samples.cluster(setup.workers, setup.limit, input),
+    speed: setup.speed,
+    delay: setup.delay,
+  }
+
+  faults = Faults { seed, network: Unreliability { loss: setup.loss, repeats: setup.repeats } }
+  _ = checked_run(cluster, faults, input)
+}
