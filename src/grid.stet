@@ -153,3 +153,14 @@ pub fn Grid.accept(edit self, number: Int) -> Lease? {
   @done.push(lease)
   lease
 }
+
+// Ends a lease without a result, so that its rectangle can be lent again.
+pub fn Grid.take_back(edit self, number: Int) {
+  require @running.has(number)
+
+  claim not @running.has(number) and @done == old @done
+  claim @waiting == old @waiting + [(old @running)[number].rectangle]
+
+  lease = @running.swap_remove(number) else panic("the lease is running")
+  @waiting.push(lease.rectangle)
+}

@@ -58,7 +58,7 @@ test "a result is accepted once" {
 
 type Few = Int where 0 <= it <= 5
 type SmallLimit = Int where 1 <= it <= 30
-type Step = arrive(mine: (Few, Few), others: (Few, Few)) | lend | accept(Few)
+type Step = arrive(mine: (Few, Few), others: (Few, Few)) | lend | accept(Few) | take_back(Few)
 type Steps = List<Step> where it.size <= 20
 
 test "any history ends with each pair done once, within the limit" (
@@ -82,6 +82,7 @@ test "any history ends with each pair done once, within the limit" (
       }
       :lend => if grid.lend(next, 1) is not none { next += 1 }
       :accept(number) => _ = grid.accept(number)
+      :take_back(number) => if grid.running.has(number) { grid.take_back(number) }
     }
   }
 

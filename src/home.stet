@@ -9,7 +9,15 @@ import ./tables { Rows }
 type Loan { player: Text, lease: Lease, sent_at: Tick }
 
 // What this home knows of a worker.
-type Peer { pairs_lent: Int = 0 }
+type Peer {
+  pairs_lent: Int = 0,
+  quiet_since: Tick = 0,    // its last letter, or else when it began to owe this home a result
+  times_silent: Int = 0,
+  avoided_until: Tick = 0,  // it's lent no heavy player's rectangle before then
+}
+
+// The round trips of silence after which a worker's rectangles are first reassigned.
+const base_patience = 5
 
 type Memory {
   loans: Map<Int, Loan> = Map(),
@@ -40,6 +48,10 @@ pub fn Home.is_finished(self) -> Bool {
     and @memory.heavy.is_empty()
 }
 
+pub fn Home.heard_from(edit self, worker: WorkerId, now: Tick) {
+  @memory.peers[worker].quiet_since = now
+}
+
 pub fn Home.on_batch(
   edit self,
   from: WorkerId,
@@ -58,6 +70,10 @@ pub fn Home.on_finished(edit self, number: Int, edit out: Outbox) {
   out.note(:accepted(loan.player, lease))
 }
 
+pub fn Home.on_working(self, from: WorkerId, number: Int, edit out: Outbox) {
+  if not @memory.loans.has(number) { out.send(from, :cancel(number)) }
+}
+
 pub fn Home.on_unknown(edit self, number: Int, now: Tick, edit out: Outbox) {
   loan = @memory.loans.get(number) else return
 
@@ -67,9 +83,49 @@ pub fn Home.on_unknown(edit self, number: Int, now: Tick, edit out: Outbox) {
 
 pub fn Home.tick(edit self, now: Tick, edit out: Outbox) {
   for player in @roster.revise(edit out) { @enqueue(player) }
-  if now % @cluster.round_trip() == 0 { @ask_about_loans(now, edit out) }
+  if now % @cluster.round_trip() == 0 {
+    @reassign_from_silent(now, edit out)
+    @ask_about_loans(now, edit out)
+  }
+
   @lend_light(now, edit out)
   @lend_heavy(now, edit out)
+}
+
+// A silent worker may only be cut off, and may yet finish. That's harmless, since the grid accepts
+// no result for a lease that it has taken back.
+fn Home.reassign_from_silent(edit self, now: Tick, edit out: Outbox) {
+  for worker in 0..@cluster.workers {
+    peer = @memory.peers[worker]
+    if peer.pairs_lent == 0 or now - peer.quiet_since < @patience(worker) { continue }
+    @memory.peers[worker].times_silent += 1
+    @avoid(worker, now)
+    for loan in @memory.loans.values().filter(each => each.lease.worker == worker) {
+      @roster.players[loan.player].grid.take_back(loan.lease.number)
+      @cancel(loan, edit out)
+      out.note(:reassigned(loan.player, loan.lease))
+    }
+  }
+}
+
+// This grows with each silence, so that a bad network can't keep a long job from ever finishing.
+fn Home.patience(self, worker: WorkerId) -> Tick {
+  (base_patience + @memory.peers[worker].times_silent) * @cluster.round_trip()
+}
+
+fn Home.avoid(edit self, worker: WorkerId, now: Tick) {
+  @memory.peers[worker].avoided_until = now + 2 * @patience(worker)
+}
+
+fn Home.trusts(self, worker: WorkerId, now: Tick) -> Bool {
+  now >= @memory.peers[worker].avoided_until
+}
+
+// Ends a loan that the grid has taken back.
+fn Home.cancel(edit self, loan: Loan, edit out: Outbox) {
+  _ = @close_loan(loan.lease.number)
+  @enqueue(loan.player)
+  out.send(loan.lease.worker, :cancel(loan.lease.number))
 }
 
 fn Home.ask_about_loans(self, now: Tick, edit out: Outbox) {
@@ -94,7 +150,7 @@ fn Home.lend_light(edit self, now: Tick, edit out: Outbox) {
 }
 
 fn Home.lend_heavy(edit self, now: Tick, edit out: Outbox) {
-  while not @memory.heavy.is_empty() and @least_loaded() is some(worker) {
+  while not @memory.heavy.is_empty() and @least_loaded(now) is some(worker) {
     player = @memory.heavy.pop_front() else panic("the queue isn't empty")
     if @is_heavy(player) and @lend(player, worker, now, edit out) { @enqueue(player) }
   }
@@ -107,13 +163,13 @@ fn Home.has_room(self, worker: WorkerId) -> Bool {
 }
 
 // Ties go to the first worker from this one on, so that the homes don't all choose the same one.
-fn Home.least_loaded(self) -> WorkerId? {
+fn Home.least_loaded(self, now: Tick) -> WorkerId? {
   var best: WorkerId? = none
   for offset in 0..@cluster.workers {
     worker = (@id + offset) % @cluster.workers
     load = @memory.peers[worker].pairs_lent
     is_lighter = if best is some(other) { load < @memory.peers[other].pairs_lent } else { true }
-    if is_lighter and @has_room(worker) { best = worker }
+    if is_lighter and @has_room(worker) and @trusts(worker, now) { best = worker }
   }
 
   best
@@ -138,7 +194,9 @@ fn Home.send_rows(edit self, number: Int, now: Tick, edit out: Outbox) {
 
 fn Home.open_loan(edit self, player: Str, lease: Lease, now: Tick) {
   @memory.loans[lease.number] = Loan { player, lease, sent_at: now }
-  @memory.peers[lease.worker].pairs_lent += lease.rectangle.pairs()
+  edit peer = @memory.peers[lease.worker]
+  if peer.pairs_lent == 0 { peer.quiet_since = now }
+  peer.pairs_lent += lease.rectangle.pairs()
 }
 
 fn Home.close_loan(edit self, number: Int) -> Loan? {

@@ -66,3 +66,26 @@ test "rows that never came are sent again, once for a repeated answer" {
   home.on_unknown(0, 5, edit out)
   expect assignments(out) == first
 }
+
+test "a silent worker's rectangle is reassigned, and its late result is ignored" {
+  var home = home_with(samples.rows("aaaaaa", "aa"), 6), out = Outbox { worker: 0 }
+  lost = assignments(home.step(0))[1]
+  home.on_finished(0, edit out)
+  for now in 1..15 { expect assignments(home.step(now)).is_empty() }
+  expect assignments(home.step(15)) == [Assignment { to: 0, lease: 2, rows: lost.rows }]
+
+  home.on_working(lost.to, lost.lease, edit out)
+  expect out.letters.map(letter => letter.message) == [:cancel(lost.lease)]
+  home.on_finished(lost.lease, edit out)
+  home.on_finished(2, edit out)
+  expect home.roster.players["a"].grid.done.map(lease => lease.number) == [0, 2]
+}
+
+test "a worker that keeps answering keeps its rectangle" {
+  var home = home_with(samples.rows("aaaaaa", "aa"), 6)
+  _ = home.step(0)
+  for now in 1..100 {
+    for worker in 0..2 { home.heard_from(worker, now) }
+    expect assignments(home.step(now)).is_empty()
+  }
+}

@@ -34,11 +34,14 @@ pub fn Joiner.on_ask(self, ticket: Ticket, edit out: Outbox) {
   }
 }
 
+// Its ticket is left in the queue, and skipped when it reaches the front.
+pub fn Joiner.on_cancel(edit self, ticket: Ticket) { _ = @memory.jobs.swap_remove(ticket) }
+
 // Takes one turn, and returns the number of pairs that it made.
 pub fn Joiner.work(edit self, edit out: Outbox) -> Int {
   var made = 0
   while made < @cluster.speed and @memory.queue.pop_front() is some(ticket) {
-    var current = @memory.jobs.swap_remove(ticket) else panic("a queued ticket has a job")
+    var current = @memory.jobs.swap_remove(ticket) else continue
     made += current.advance(@cluster.speed - made)
     if current.pairs_left() == 0 {
       @saved[ticket] = current.pairs

@@ -42,3 +42,12 @@ test "a repeated assignment doesn't start the work again" {
 
   expect made == 4 and joiner.saved[first].size == 4
 }
+
+test "a canceled job is dropped, and a late repeat of it is joined once" {
+  var joiner = new_joiner(), out = Outbox { worker: 0 }
+  joiner.on_assign(first, samples.rows("a", "a"))
+  joiner.on_cancel(first)
+  expect joiner.answer(first) == :unknown(0)
+  joiner.on_assign(first, samples.rows("a", "a"))
+  expect joiner.work(edit out) == 1 and out.letters.size == 1
+}

@@ -39,6 +39,7 @@ pub type Message =
   | working(lease: Int)
   | finished(lease: Int)                            // the result is on the joiner's disk
   | unknown(lease: Int)                             // the rows never came, or were lost in a crash
+  | cancel(lease: Int)                              // the result is no longer wanted
 
 pub data Letter { from: WorkerId, to: WorkerId, message: Message }
 
@@ -47,6 +48,7 @@ pub type Event =
   | reshaped(player: Text, estimate: Counts, waiting: Size)
   | lent(player: Text, lease: Lease, estimate: Counts)
   | accepted(player: Text, lease: Lease)
+  | reassigned(player: Text, lease: Lease)
   | joined(pairs: Int)
 
 // Collects what a worker sends in one step. It leaves only after the step's changes are on disk.

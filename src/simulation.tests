@@ -86,7 +86,8 @@ test "empty tables, and tables with no player in common, have no pairs" {
 test "a network that loses nearly everything only delays the join" {
   input = samples.rows("aaaaab", "aaab")
   faults = Faults { seed: each(0..3), network: Unreliability { loss: 90, repeats: 100 } }
-  _ = checked_run(samples.cluster(3, 2, input), faults, input)
+  result = checked_run(samples.cluster(3, 2, input), faults, input)
+  expect result.events.any(event => event is :reassigned(..))
 }
 
 // Generated tables are made of streaks, so that early estimates are often far off.

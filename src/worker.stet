@@ -19,12 +19,14 @@ pub fn Worker.new(id: WorkerId, cluster: Cluster, take share: Rows) -> Worker {
 
 pub fn Worker.receive(edit self, letter: Letter, now: Tick, edit out: Outbox) {
   from = letter.from
+  @home.heard_from(from, now)
   match letter.message {
     :batch(chunk, rows, scanned) => @home.on_batch(from, chunk, rows, scanned, edit out)
     :stored(chunk) => @scanner.on_stored(from, chunk)
     :assign(lease, rows) => @joiner.on_assign(Ticket { home: from, lease }, rows)
     :ask(lease) => @joiner.on_ask(Ticket { home: from, lease }, edit out)
-    :working(_) => {}
+    :cancel(lease) => @joiner.on_cancel(Ticket { home: from, lease })
+    :working(lease) => @home.on_working(from, lease, edit out)
     :finished(lease) => @home.on_finished(lease, edit out)
     :unknown(lease) => @home.on_unknown(lease, now, edit out)
   }
