@@ -19,6 +19,7 @@ type Peer {
 // The round trips of silence after which a worker's rectangles are first reassigned.
 const base_patience = 5
 
+// What a crash wipes out. The roster and the next lease's number are on disk.
 type Memory {
   loans: Map<Int, Loan> = Map(),
   peers: List<Peer>,
@@ -37,8 +38,18 @@ pub type Home {
 }
 
 pub fn Home.new(id: WorkerId, cluster: Cluster) -> Home {
-  memory = Memory { peers: List.filled(cluster.workers, Peer {}) }
-  Home { id, cluster, roster: Roster.new(id, cluster), memory }
+  Home { id, cluster, roster: Roster.new(id, cluster), memory: Memory.new(cluster) }
+}
+
+fn Memory.new(cluster: Cluster) -> Memory { Memory { peers: List.filled(cluster.workers, Peer {}) } }
+
+// Rebuilds the loans and queues from the grids, so that work which went on meanwhile still counts.
+pub fn Home.restart(edit self, now: Tick) {
+  @memory = Memory.new(@cluster)
+  for player in @roster.players.keys() {
+    @enqueue(player)
+    for lease in @roster.players[player].grid.running.values() { @open_loan(player, lease, now) }
+  }
 }
 
 pub fn Home.is_finished(self) -> Bool {

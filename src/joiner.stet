@@ -8,6 +8,7 @@ import ./tables { Pair, Rows }
 // Each home numbers its own leases.
 pub data Ticket { home: WorkerId, lease: Int }
 
+// What a crash wipes out.
 type Memory { jobs: Map<Ticket, Job> = Map(), queue: Deque<Ticket> = Deque() }
 
 pub type Joiner {
@@ -17,6 +18,8 @@ pub type Joiner {
 }
 
 pub fn Joiner.new(cluster: Cluster) -> Joiner { Joiner { cluster } }
+
+pub fn Joiner.restart(edit self) { @memory = Memory {} }
 
 pub fn Joiner.on_assign(edit self, ticket: Ticket, rows: Rows) {
   if @saved.has(ticket) or @memory.jobs.has(ticket) { return }

@@ -50,6 +50,8 @@ pub type Event =
   | accepted(player: Text, lease: Lease)
   | reassigned(player: Text, lease: Lease)
   | joined(pairs: Int)
+  | crashed
+  | restarted
 
 // Collects what a worker sends in one step. It leaves only after the step's changes are on disk.
 pub data Outbox { worker: WorkerId, letters: List<Letter> = [], events: List<Event> = [] }

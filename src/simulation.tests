@@ -90,6 +90,37 @@ test "a network that loses nearly everything only delays the join" {
   expect result.events.any(event => event is :reassigned(..))
 }
 
+fn two_stars() -> Rows { samples.rows("aaab".repeat(4) + "bbbbc", "cab".repeat(4)) }
+
+test "any worker may crash at any tick, briefly or for long" {
+  set_time_limit(120s)
+  input = two_stars()
+  cluster = samples.cluster(3, 12, input)
+  worker_id = each(0..3)
+  ticks = each(0, 2, 40)
+  for at in 0..checked_run(cluster, Faults {}, input).outcome.ticks {
+    mishap = Mishap { kind: :crash, worker: worker_id, at, ticks }
+    expect checked_run(cluster, Faults { mishaps: [mishap] }, input).events.has(:restarted)
+  }
+}
+
+test "all the workers may crash at once" {
+  input = two_stars()
+  at = each(0..15)
+  mishaps = List.filled_by(3, id => Mishap { kind: :crash, worker: id, at, ticks: 5 + id })
+  _ = checked_run(samples.cluster(3, 12, input), Faults { mishaps }, input)
+}
+
+test "the others take over the rectangles of a worker that stays down" {
+  input = samples.rows("a".repeat(30), "a".repeat(20))
+  cluster = samples.cluster(4, 25, input)
+  victim = (cluster.home_of("a") + 1) % 4
+  faults = Faults { mishaps: [Mishap { kind: :crash, worker: victim, at: 5, ticks: 1000 }] }
+  result = checked_run(cluster, faults, input)
+  expect result.events.any(event => event is :reassigned(_, lease) and lease.worker == victim)
+  expect result.outcome.parts.all(part => part.worker != victim)
+}
+
 // Generated tables are made of streaks, so that early estimates are often far off.
 type Name = a | b | c
 type StreakLength = Int where 1 <= it <= 14
@@ -103,6 +134,11 @@ type Setup { workers: Int, limit: Int, speed: u32, delay: u16, loss: Int, repeat
     0 <= loss <= 50,
     0 <= repeats <= 100
 
+type Trouble { kind: machine.MishapKind, worker: u8, at: Int, ticks: Int }
+  where 0 <= at <= 60, 0 <= ticks <= 100
+
+type Troubles = List<Trouble> where it.size <= 8
+
 fn letters(streaks: Streaks) -> Text {
   streaks.map(((name, length)) => name.name.repeat(length)).join("")
 }
@@ -111,6 +147,7 @@ test "any run agrees with nested loops" (
   shots: Streaks,
   defense: Streaks,
   setup: Setup,
+  troubles: Troubles,
   seed: Int,
 ) {
   set_time_limit(120s)
@@ -121,6 +158,15 @@ test "any run agrees with nested loops" (
     delay: setup.delay,
   }
 
-  faults = Faults { seed, network: Unreliability { loss: setup.loss, repeats: setup.repeats } }
+  mishaps = troubles.map(each => {
+    Mishap { kind: each.kind, worker: each.worker % setup.workers, at: each.at, ticks: each.ticks }
+  })
+
+  faults = Faults {
+    seed,
+    network: Unreliability { loss: setup.loss, repeats: setup.repeats },
+    mishaps,
+  }
+
   _ = checked_run(cluster, faults, input)
 }

@@ -17,6 +17,12 @@ pub fn Worker.new(id: WorkerId, cluster: Cluster, take share: Rows) -> Worker {
   }
 }
 
+// Starts again after a crash, with only what was on disk.
+pub fn Worker.restart(edit self, now: Tick) {
+  @home.restart(now)
+  @joiner.restart()
+}
+
 pub fn Worker.receive(edit self, letter: Letter, now: Tick, edit out: Outbox) {
   from = letter.from
   @home.heard_from(from, now)
