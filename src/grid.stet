@@ -164,3 +164,26 @@ pub fn Grid.take_back(edit self, number: Int) {
   lease = @running.swap_remove(number) else panic("the lease is running")
   @waiting.push(lease.rectangle)
 }
+
+// Ends a lease without a result, and cuts its rectangle in two. Returns false, and leaves the lease
+// running, if the player isn't heavy or the rectangle is a single pair.
+pub fn Grid.divide(edit self, number: Int) -> Bool {
+  require @running.has(number)
+
+  claim @done == old @done
+  claim if result {
+    exceeds(@sizes.estimate, @limit)
+      and not @running.has(number)
+      and (old @running)[number].rectangle.cut(@sizes.estimate) is some((first, second))
+      and @waiting == old @waiting + [first, second]
+  } else {
+    identical(self, old self)
+  }
+
+  if not @is_heavy() { return false }
+  (first, second) = @running[number].rectangle.cut(@sizes.estimate) else return false
+  _ = @running.swap_remove(number)
+  @waiting.push(first)
+  @waiting.push(second)
+  true
+}

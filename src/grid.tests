@@ -56,9 +56,15 @@ test "a result is accepted once" {
   expect grid.is_finished()
 }
 
+test "neither a light player's rectangle nor a single pair is divided" {
+  var light = settled(counts(2, 2), 4), tiny = settled(counts(2, 2), 1)
+  expect light.lend(0, 0) is not none and not light.divide(0)
+  expect tiny.lend(0, 0) is not none and not tiny.divide(0)
+}
+
 type Few = Int where 0 <= it <= 5
 type SmallLimit = Int where 1 <= it <= 30
-type Step = arrive(mine: (Few, Few), others: (Few, Few)) | lend | accept(Few) | take_back(Few)
+type Step = arrive(mine: (Few, Few), others: (Few, Few)) | lend | accept(Few) | take_back(Few) | divide(Few)
 type Steps = List<Step> where it.size <= 20
 
 test "any history ends with each pair done once, within the limit" (
@@ -83,6 +89,7 @@ test "any history ends with each pair done once, within the limit" (
       :lend => if grid.lend(next, 1) is not none { next += 1 }
       :accept(number) => _ = grid.accept(number)
       :take_back(number) => if grid.running.has(number) { grid.take_back(number) }
+      :divide(number) => if grid.running.has(number) { _ = grid.divide(number) }
     }
   }
 

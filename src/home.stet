@@ -16,6 +16,8 @@ type Peer {
   avoided_until: Tick = 0,  // it's lent no heavy player's rectangle before then
 }
 
+fn Peer.is_trusted(self, now: Tick) -> Bool { now >= @avoided_until }
+
 // The round trips of silence after which a worker's rectangles are first reassigned.
 const base_patience = 5
 
@@ -81,8 +83,25 @@ pub fn Home.on_finished(edit self, number: Int, edit out: Outbox) {
   out.note(:accepted(loan.player, lease))
 }
 
-pub fn Home.on_working(self, from: WorkerId, number: Int, edit out: Outbox) {
-  if not @memory.loans.has(number) { out.send(from, :cancel(number)) }
+// Divides a rectangle that's going too slowly, so that other workers can share it.
+pub fn Home.on_working(edit self, from: WorkerId, number: Int, ticks_left: Tick, now: Tick, edit out: Outbox) {
+  loan = @memory.loans.get(number) else {
+    out.send(from, :cancel(number))
+    return
+  }
+
+  if not is_lagging(@cluster, loan.lease, ticks_left) { return }
+  @avoid(from, now)
+  has_helper = @memory.peers.any(peer => peer.is_trusted(now))
+  if has_helper and @roster.players[loan.player].grid.divide(number) {
+    @cancel(loan, edit out)
+    out.note(:divided(loan.player, loan.lease))
+  }
+}
+
+// Whether waiting would take over twice as long as having a healthy worker start from nothing.
+fn is_lagging(cluster: Cluster, lease: Lease, ticks_left: Tick) -> Bool {
+  ticks_left > 2 * (cluster.turns_for(lease.rectangle.pairs()) + cluster.round_trip())
 }
 
 pub fn Home.on_unknown(edit self, number: Int, now: Tick, edit out: Outbox) {
@@ -126,10 +145,6 @@ fn Home.patience(self, worker: WorkerId) -> Tick {
 
 fn Home.avoid(edit self, worker: WorkerId, now: Tick) {
   @memory.peers[worker].avoided_until = now + 2 * @patience(worker)
-}
-
-fn Home.trusts(self, worker: WorkerId, now: Tick) -> Bool {
-  now >= @memory.peers[worker].avoided_until
 }
 
 // Ends a loan that the grid has taken back.
@@ -180,7 +195,7 @@ fn Home.least_loaded(self, now: Tick) -> WorkerId? {
     worker = (@id + offset) % @cluster.workers
     load = @memory.peers[worker].pairs_lent
     is_lighter = if best is some(other) { load < @memory.peers[other].pairs_lent } else { true }
-    if is_lighter and @has_room(worker) and @trusts(worker, now) { best = worker }
+    if is_lighter and @has_room(worker) and @memory.peers[worker].is_trusted(now) { best = worker }
   }
 
   best

@@ -74,7 +74,7 @@ test "a silent worker's rectangle is reassigned, and its late result is ignored"
   for now in 1..15 { expect assignments(home.step(now)).is_empty() }
   expect assignments(home.step(15)) == [Assignment { to: 0, lease: 2, rows: lost.rows }]
 
-  home.on_working(lost.to, lost.lease, edit out)
+  home.on_working(lost.to, lost.lease, 1, 16, edit out)
   expect out.letters.map(letter => letter.message) == [:cancel(lost.lease)]
   home.on_finished(lost.lease, edit out)
   home.on_finished(2, edit out)
@@ -88,4 +88,22 @@ test "a worker that keeps answering keeps its rectangle" {
     for worker in 0..2 { home.heard_from(worker, now) }
     expect assignments(home.step(now)).is_empty()
   }
+}
+
+test "a lagging rectangle is cut across its longer side, and shared by the other workers" {
+  input = samples.rows("aaaaaaaa", "aaa")
+  var home = home_with(input, 12), out = Outbox { worker: 0 }
+  slow = assignments(home.step(0))[1]
+  home.on_finished(0, edit out)
+  home.on_working(slow.to, slow.lease, 18, 1, edit out)
+  expect assignments(home.step(1)).is_empty()
+
+  home.on_working(slow.to, slow.lease, 19, 2, edit out)
+  expect assignments(home.step(2)).map(each => (each.to, each.rows)) == [
+    (0, Rows { shots: copy input.shots[2..4], defense: input.defense }),
+    (2, Rows { shots: copy input.shots[..2], defense: input.defense }),
+  ]
+
+  home.on_finished(slow.lease, edit out)
+  expect home.roster.players["a"].grid.done.size == 1
 }

@@ -2,14 +2,14 @@
 // on this worker's disk, and is part of the joined table only if its home accepts it.
 import ./grid { WorkerId }
 import ./job { Job }
-import ./protocol { Cluster, Outbox }
+import ./protocol { Cluster, Outbox, Tick }
 import ./tables { Pair, Rows }
 
 // Each home numbers its own leases.
 pub data Ticket { home: WorkerId, lease: Int }
 
 // What a crash wipes out.
-type Memory { jobs: Map<Ticket, Job> = Map(), queue: Deque<Ticket> = Deque() }
+type Memory { jobs: Map<Ticket, Job> = Map(), queue: Deque<Ticket> = Deque(), last_turn: Tick? = none, ticks_per_turn: Tick = 1 }
 
 pub type Joiner {
   cluster: Cluster,
@@ -30,8 +30,9 @@ pub fn Joiner.on_assign(edit self, ticket: Ticket, rows: Rows) {
 pub fn Joiner.on_ask(self, ticket: Ticket, edit out: Outbox) {
   if @saved.has(ticket) {
     out.send(ticket.home, :finished(ticket.lease))
-  } else if @memory.jobs.has(ticket) {
-    out.send(ticket.home, :working(ticket.lease))
+  } else if @memory.jobs.get(ticket) is some(current) {
+    ticks_left = @cluster.turns_for(current.pairs_left()) * @memory.ticks_per_turn
+    out.send(ticket.home, :working(ticket.lease, ticks_left))
   } else {
     out.send(ticket.home, :unknown(ticket.lease))
   }
@@ -41,7 +42,10 @@ pub fn Joiner.on_ask(self, ticket: Ticket, edit out: Outbox) {
 pub fn Joiner.on_cancel(edit self, ticket: Ticket) { _ = @memory.jobs.swap_remove(ticket) }
 
 // Takes one turn, and returns the number of pairs that it made.
-pub fn Joiner.work(edit self, edit out: Outbox) -> Int {
+pub fn Joiner.work(edit self, now: Tick, edit out: Outbox) -> Int {
+  if @memory.last_turn is some(last) { @memory.ticks_per_turn = now - last }
+  @memory.last_turn = now
+
   var made = 0
   while made < @cluster.speed and @memory.queue.pop_front() is some(ticket) {
     var current = @memory.jobs.swap_remove(ticket) else continue

@@ -3,11 +3,14 @@ import ./grid { WorkerId }
 import ./protocol { Letter, Outbox, Tick }
 import ./worker { Worker }
 
-pub type MishapKind = crash
+pub type MishapKind = crash | slowdown
+
+// A slow machine takes one turn at its work in this many ticks, but answers letters as usual.
+const slowness = 8
 
 pub data Mishap { kind: MishapKind, worker: WorkerId, at: Tick, ticks: Tick }
 
-pub data Machine { worker: Worker, down_until: Tick? = none }
+pub data Machine { worker: Worker, down_until: Tick? = none, slow_until: Tick = 0 }
 
 pub fn Machine.is_finished(self) -> Bool { @down_until is none and @worker.home.is_finished() }
 
@@ -17,6 +20,10 @@ pub fn Machine.suffer(edit self, mishap: Mishap, edit out: Outbox) {
     :crash => {
       @down_until = max(end, @down_until else end)
       out.note(:crashed)
+    }
+    :slowdown => {
+      @slow_until = max(end, @slow_until)
+      out.note(:slowed)
     }
   }
 }
@@ -32,5 +39,5 @@ pub fn Machine.step(edit self, letters: [Letter], now: Tick, edit out: Outbox) {
 
   for letter in letters { @worker.receive(letter, now, edit out) }
   @worker.tick(now, edit out)
-  @worker.work(now, edit out)
+  if now >= @slow_until or now % slowness == 0 { @worker.work(now, edit out) }
 }

@@ -28,6 +28,9 @@ pub fn Cluster.home_of(self, player: Str) -> WorkerId {
   Int(hash ^ (hash >> 16)) % @workers
 }
 
+// The turns that it takes to join so many pairs. A healthy worker has a turn at every tick.
+pub fn Cluster.turns_for(self, pairs: Int) -> Int { pairs.ceil_div(@speed) }
+
 // An answer that takes longer than this has been lost.
 pub fn Cluster.round_trip(self) -> Tick { 2 * Int(@delay) + 1 }
 
@@ -36,7 +39,7 @@ pub type Message =
   | stored(chunk: Int)                              // the home has that batch on its disk
   | assign(lease: Int, rows: Rows)                  // pair each of these shots with each event
   | ask(lease: Int)                                 // how is it going? One of these three answers:
-  | working(lease: Int)
+  | working(lease: Int, ticks_left: Tick)           // at the joiner's present pace
   | finished(lease: Int)                            // the result is on the joiner's disk
   | unknown(lease: Int)                             // the rows never came, or were lost in a crash
   | cancel(lease: Int)                              // the result is no longer wanted
@@ -49,9 +52,11 @@ pub type Event =
   | lent(player: Text, lease: Lease, estimate: Counts)
   | accepted(player: Text, lease: Lease)
   | reassigned(player: Text, lease: Lease)
+  | divided(player: Text, lease: Lease)
   | joined(pairs: Int)
   | crashed
   | restarted
+  | slowed
 
 // Collects what a worker sends in one step. It leaves only after the step's changes are on disk.
 pub data Outbox { worker: WorkerId, letters: List<Letter> = [], events: List<Event> = [] }

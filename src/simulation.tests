@@ -121,6 +121,30 @@ test "the others take over the rectangles of a worker that stays down" {
   expect result.outcome.parts.all(part => part.worker != victim)
 }
 
+test "a slow worker's rectangles are divided, so that the join doesn't wait for it" {
+  input = samples.rows("a".repeat(30), "a".repeat(20))
+  cluster = samples.cluster(4, 150, input)
+  victim = each(0..4)
+  faults = Faults { mishaps: [Mishap { kind: :slowdown, worker: victim, at: 0, ticks: 10_000 }] }
+  result = checked_run(cluster, faults, input)
+  expect result.events.any(event => event is :divided(_, lease) and lease.worker == victim)
+  expect result.outcome.ticks < 200  // One rectangle would take the slow worker 600.
+}
+
+test "nothing is divided or reassigned when nothing goes wrong" (setup: Setup, seed: Int) {
+  input = two_stars()
+  result = checked_run(setup.cluster(input), Faults { seed }, input)
+  expect not result.events.any(event => event is :divided(..) | :reassigned(..))
+}
+
+test "the join ends though every worker is slow" {
+  input = one_star()
+  workers = each(1, 3)
+  mishaps =
+    List.filled_by(workers, id => Mishap { kind: :slowdown, worker: id, at: 0, ticks: 100_000 })
+  _ = checked_run(samples.cluster(workers, 100, input), Faults { mishaps }, input)
+}
+
 // Generated tables are made of streaks, so that early estimates are often far off.
 type Name = a | b | c
 type StreakLength = Int where 1 <= it <= 14
@@ -133,6 +157,10 @@ type Setup { workers: Int, limit: Int, speed: u32, delay: u16, loss: Int, repeat
     1 <= delay <= 4,
     0 <= loss <= 50,
     0 <= repeats <= 100
+
+fn Setup.cluster(self, input: Rows) -> Cluster {
+  Cluster { workers: @workers, limit: @limit, speed: @speed, delay: @delay, tables: input.counts() }
+}
 
 type Trouble { kind: machine.MishapKind, worker: u8, at: Int, ticks: Int }
   where 0 <= at <= 60, 0 <= ticks <= 100
@@ -152,11 +180,6 @@ test "any run agrees with nested loops" (
 ) {
   set_time_limit(120s)
   input = samples.rows(letters(shots), letters(defense))
-  cluster = Cluster {
-    ..samples.cluster(setup.workers, setup.limit, input),
-    speed: setup.speed,
-    delay: setup.delay,
-  }
 
   mishaps = troubles.map(each => {
     Mishap { kind: each.kind, worker: each.worker % setup.workers, at: each.at, ticks: each.ticks }
@@ -168,5 +191,5 @@ test "any run agrees with nested loops" (
     mishaps,
   }
 
-  _ = checked_run(cluster, faults, input)
+  _ = checked_run(setup.cluster(input), faults, input)
 }

@@ -32,7 +32,7 @@ pub fn Worker.receive(edit self, letter: Letter, now: Tick, edit out: Outbox) {
     :assign(lease, rows) => @joiner.on_assign(Ticket { home: from, lease }, rows)
     :ask(lease) => @joiner.on_ask(Ticket { home: from, lease }, edit out)
     :cancel(lease) => @joiner.on_cancel(Ticket { home: from, lease })
-    :working(lease) => @home.on_working(from, lease, edit out)
+    :working(lease, ticks_left) => @home.on_working(from, lease, ticks_left, now, edit out)
     :finished(lease) => @home.on_finished(lease, edit out)
     :unknown(lease) => @home.on_unknown(lease, now, edit out)
   }
@@ -44,9 +44,9 @@ pub fn Worker.tick(edit self, now: Tick, edit out: Outbox) {
   @home.tick(now, edit out)
 }
 
-// Takes a turn at reading and joining rows.
+// Takes a turn at reading and joining rows. A slow machine gets fewer turns.
 pub fn Worker.work(edit self, now: Tick, edit out: Outbox) {
   @scanner.work(now, edit out)
-  pairs = @joiner.work(edit out)
+  pairs = @joiner.work(now, edit out)
   if pairs > 0 { out.note(:joined(pairs)) }
 }
