@@ -64,7 +64,14 @@ test "neither a light player's rectangle nor a single pair is divided" {
 
 type Few = Int where 0 <= it <= 5
 type SmallLimit = Int where 1 <= it <= 30
-type Step = arrive(mine: (Few, Few), others: (Few, Few)) | lend | accept(Few) | take_back(Few) | divide(Few)
+
+type Step =
+  | arrive(mine: (Few, Few), others: (Few, Few))
+  | lend
+  | accept(Few)
+  | take_back(Few)
+  | divide(Few)
+
 type Steps = List<Step> where it.size <= 20
 
 test "any history ends with each pair done once, within the limit" (

@@ -11,7 +11,7 @@ type Loan { player: Text, lease: Lease, sent_at: Tick }
 // What this home knows of a worker.
 type Peer {
   pairs_lent: Int = 0,
-  quiet_since: Tick = 0,    // its last letter, or else when it began to owe this home a result
+  quiet_since: Tick = 0,  // its last letter, or else when it began to owe this home a result
   times_silent: Int = 0,
   avoided_until: Tick = 0,  // it's lent no heavy player's rectangle before then
 }
@@ -43,7 +43,9 @@ pub fn Home.new(id: WorkerId, cluster: Cluster) -> Home {
   Home { id, cluster, roster: Roster.new(id, cluster), memory: Memory.new(cluster) }
 }
 
-fn Memory.new(cluster: Cluster) -> Memory { Memory { peers: List.filled(cluster.workers, Peer {}) } }
+fn Memory.new(cluster: Cluster) -> Memory {
+  Memory { peers: List.filled(cluster.workers, Peer {}) }
+}
 
 // Rebuilds the loans and queues from the grids, so that work which went on meanwhile still counts.
 pub fn Home.restart(edit self, now: Tick) {
@@ -84,7 +86,14 @@ pub fn Home.on_finished(edit self, number: Int, edit out: Outbox) {
 }
 
 // Divides a rectangle that's going too slowly, so that other workers can share it.
-pub fn Home.on_working(edit self, from: WorkerId, number: Int, ticks_left: Tick, now: Tick, edit out: Outbox) {
+pub fn Home.on_working(
+  edit self,
+  from: WorkerId,
+  number: Int,
+  ticks_left: Tick,
+  now: Tick,
+  edit out: Outbox,
+) {
   loan = @memory.loans.get(number) else {
     out.send(from, :cancel(number))
     return

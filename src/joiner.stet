@@ -9,7 +9,12 @@ import ./tables { Pair, Rows }
 pub data Ticket { home: WorkerId, lease: Int }
 
 // What a crash wipes out.
-type Memory { jobs: Map<Ticket, Job> = Map(), queue: Deque<Ticket> = Deque(), last_turn: Tick? = none, ticks_per_turn: Tick = 1 }
+type Memory {
+  jobs: Map<Ticket, Job> = Map(),
+  queue: Deque<Ticket> = Deque(),
+  last_turn: Tick? = none,
+  ticks_per_turn: Tick = 1,
+}
 
 pub type Joiner {
   cluster: Cluster,
