@@ -2,12 +2,18 @@
 import cli
 import io
 import system
-import ./network { Percent }
+import ./chaos
+import ./grid { Limit }
+import ./network { LossPercent, Percent, Unreliability }
+import ./protocol { Cluster, Delay, Speed, WorkerCount }
 import ./season { Season }
+import ./simulation { Faults }
+import ./tables { Rows, Table }
 
 // Joins shots with defensive events on simulated workers, which share the star players' pairs.
 type Command =
   | generate(shots: cli.File, defense: cli.File, Generate)  // make up two lopsided tables
+  | join(shots: cli.File, defense: cli.File, Join)  // join two CSV tables on their player columns
 
 data Generate {
   shot_rows: u32 = 2400,     // rows in the table of shots
@@ -20,8 +26,22 @@ data Generate {
   where players >= 1, "--players has to be at least 1",
     stars <= players, "--stars is above --players"
 
+data Join {
+  out: cli.File,             // where to write the joined table
+  workers: WorkerCount = 8,  // simulated workers
+  limit: Limit = 5000,       // spread a player whose estimated pairs exceed this
+  speed: Speed = 200,        // pairs that a worker joins in a tick
+  delay: Delay = 3,          // the most ticks that a message takes
+  loss: LossPercent = 5,     // percent of messages that are lost
+  repeats: Percent = 5,      // percent of messages that arrive twice
+  crashes: u16 = 2,          // times that a worker crashes and restarts
+  slowdowns: u16 = 2,        // times that a worker slows down for a while
+  seed: Int = 1,             // the same seed gives the same run
+}
+
 Command is cli.Cli
 Generate is cli.Cli
+Join is cli.Cli { out as "-o --out" }
 
 data BadInput { message: Text }
 
@@ -43,9 +63,45 @@ fn generate(shots: Path, defense: Path, options: Generate) {
   io.save_or_print(defense, add => league.write(:defense, options.defense_rows, add))
 }
 
+fn read_table(file: cli.File) -> Table {
+  text = io.read_text(file.path()) catch e { fail BadInput { message: "{e}" } }
+  tables.parse(text) catch e { fail BadInput { message: "{file.text()}: {e}" } }
+}
+
+fn join(shots_file: cli.File, defense_file: cli.File, options: Join) {
+  shots = read_table(shots_file)
+  defense = read_table(defense_file)
+  out = options.out.path()
+  if io.is_same_file(out, shots_file.path()) or io.is_same_file(out, defense_file.path()) {
+    fail BadInput { message: "--out is one of the input tables" }
+  }
+
+  input = Rows { shots: shots.rows, defense: defense.rows }
+  cluster = Cluster {
+    workers: options.workers,
+    limit: options.limit,
+    speed: options.speed,
+    delay: options.delay,
+    tables: input.counts(),
+  }
+
+  faults = Faults {
+    seed: options.seed,
+    network: Unreliability { loss: options.loss, repeats: options.repeats },
+    mishaps: chaos.schedule(cluster, input, options.crashes, options.slowdowns, options.seed),
+  }
+
+  outcome = simulation.run(cluster, faults, input, (_, _) => {})
+  io.save_or_print(out, add => {
+    add(tables.joined_header(shots, defense))
+    for part in outcome.parts { tables.write_pairs(part.pairs, add) }
+  })
+}
+
 fn run(command: Command) {
   match command {
     :generate(shots, defense, options) => generate(shots.path(), defense.path(), options)
+    :join(shots, defense, options) => join(shots, defense, options)
   }
 }
 

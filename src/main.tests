@@ -1,7 +1,17 @@
 // These tests run the real main on a simulated machine.
-import server/scenarios { CommandResult, read_file, run_command }
+import server/scenarios { CommandResult, read_file, run_command, write_file }
 
-fn with_tool(scene: fn()) { scenarios.run(main, autostart: false, scene) }
+const shots_csv = "player,zone\nAda,rim\nBo,paint\nAda,corner\nAda,rim\nCy,rim\n"
+const defense_csv = "action,player\nblock,Ada\nsteal,Bo\nsteal,Ada\nblock,Di\n"
+
+fn with_tool(scene: fn()) {
+  scenarios.run(
+    main,
+    autostart: false,
+    files: [("shots", shots_csv), ("defense", defense_csv)],
+    scene,
+  )
+}
 
 fn lines_of(path: Str) -> List<Text> {
   text = read_file(path) else panic("the file is missing")
@@ -27,5 +37,43 @@ test "generate refuses what makes no sense, and reports a failed write" with sce
     expect run_command("generate s s --shot-rows 1")
       == CommandResult { exit_code: 2, stderr: "starjoin: the two tables need different files\n" }
     expect run_command("generate nowhere/s d").exit_code == 3
+  })
+}
+
+test "join writes each matching pair once, even of rows that look alike" with scenarios {
+  options = each("", "--limit 1 --workers 3 --loss 40 --repeats 40 --crashes 6", "--workers 1")
+  with_tool(() => {
+    expect run_command("join shots defense -o out {options}").exit_code == 0
+    lines = lines_of("out")
+    expect lines[0] == "player,shot_zone,defense_action"
+    expect lines[1..].sorted() == [
+      "Ada,corner,block", "Ada,corner,steal", "Ada,rim,block", "Ada,rim,block", "Ada,rim,steal",
+      "Ada,rim,steal", "Bo,paint,steal",
+    ]
+  })
+}
+
+test "join says what's wrong with its input, and writes nothing" with scenarios {
+  with_tool(() => {
+    write_file("keyless", "name,zone\n")
+    expect run_command("join keyless defense -o out") == CommandResult {
+      exit_code: 2,
+      stderr: "starjoin: keyless: the first line has no column named player\n",
+    }
+
+    expect run_command("join shots missing -o out")
+      == CommandResult { exit_code: 2, stderr: "starjoin: \"missing\": no such file or folder\n" }
+    option = each("--workers 0", "--limit 0", "--speed 0", "--delay 0", "--loss 100")
+    expect run_command("join shots defense -o out {option}").exit_code == 2
+    expect read_file("out") is none
+  })
+}
+
+test "join doesn't overwrite an input, and reports a failed write" with scenarios {
+  with_tool(() => {
+    expect run_command("join shots defense -o ./defense")
+      == CommandResult { exit_code: 2, stderr: "starjoin: --out is one of the input tables\n" }
+    expect read_file("defense") == defense_csv
+    expect run_command("join shots defense -o nowhere/out").exit_code == 3
   })
 }

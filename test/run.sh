@@ -1,7 +1,22 @@
 #!/bin/sh
-# Tries the built program, $PROGRAM, in an empty folder.
+# Compares the built program, $PROGRAM, with the join command of Unix. It runs in an empty folder.
 set -eu
+export LC_ALL=C
 
 "$PROGRAM" generate shots.csv defense.csv
-test "$(wc -l < shots.csv)" -eq 2401
-test "$(wc -l < defense.csv)" -eq 1201
+tail -n +2 shots.csv | sort -t, -k1,1 > shots.sorted
+tail -n +2 defense.csv | sort -t, -k1,1 > defense.sorted
+join -t, shots.sorted defense.sorted | sort > expected
+test "$(wc -l < expected)" -gt 100000
+
+check() {
+  "$PROGRAM" join shots.csv defense.csv --out joined.csv "$@" > report
+  tail -n +2 joined.csv | sort | cmp - expected
+}
+
+check
+check --workers 1
+check --workers 50 --limit 300 --seed 2
+check --limit 1
+check --limit 1000000000
+check --loss 60 --repeats 100 --delay 10 --crashes 40 --slowdowns 40 --seed 3
