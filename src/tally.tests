@@ -1,0 +1,46 @@
+import ./machine { Mishap }
+import ./samples
+import ./simulation { Faults }
+
+// Two workers each start with 6 shots and 3 events of one player, whose grid is two squares of 6
+// by 6. The home joins one and lends the other. `ticks` is how long the other worker is down.
+fn tally_of(mishap: machine.MishapKind?, ticks: Int) -> (Tally, WorkerId) {
+  input = samples.rows("a".repeat(12), "a".repeat(6))
+  cluster = samples.cluster(2, 36, input)
+  helper = 1 - cluster.home_of("a")
+  var faults = Faults {}, counted = Tally.new(2)
+  if mishap is some(kind) {
+    faults.mishaps.push(Mishap { kind, worker: helper, at: 4, ticks })
+  }
+
+  _ = simulation.run(cluster, faults, input, (_, out) => counted.watch(out))
+  (counted, helper)
+}
+
+test "a calm run copies one share to the home, and one rectangle back" {
+  (counted, helper) = tally_of(none, 0)
+  expect counted.loads[helper] == Load { pairs_made: 36, rows_sent_to_it: 12 }
+  expect counted.loads[1 - helper] == Load { pairs_made: 36, rows_sent_to_it: 9 }
+  expect counted.players["a"] == PlayerTally { spread_at: 72, reshapes: 1, rows_lent: 12 }
+  expect (counted.rows_to_homes, counted.rows_accepted) == (9, 12)
+  expect (counted.rows_taken_back(), counted.rows_resent()) == (0, 0)
+}
+
+test "a short crash costs two turns' work, and a second copy of the rows" {
+  (counted, helper) = tally_of(:crash, 1)
+  expect counted.loads[helper] == Load { pairs_made: 40, rows_sent_to_it: 24 }
+  expect (counted.rows_accepted, counted.rows_taken_back(), counted.rows_resent()) == (12, 0, 12)
+  expect (counted.crashes, counted.reassigned) == (1, 0)
+}
+
+test "a long crash wastes the copy, and leaves the home with all the work" {
+  (counted, helper) = tally_of(:crash, 500)
+  expect counted.loads[helper].pairs_made == 4 and counted.loads[1 - helper].pairs_made == 72
+  expect (counted.rows_accepted, counted.rows_taken_back(), counted.rows_resent()) == (0, 12, 0)
+  expect (counted.reassigned, counted.divided) == (1, 0)
+}
+
+test "a slowdown is counted, with the division that it causes" {
+  (counted, _) = tally_of(:slowdown, 20)
+  expect (counted.slowdowns, counted.divided, counted.rows_taken_back()) == (1, 1, 12)
+}
