@@ -6,9 +6,11 @@ import ./chaos
 import ./grid { Limit }
 import ./network { LossPercent, Percent, Unreliability }
 import ./protocol { Cluster, Delay, Speed, WorkerCount }
+import ./report
 import ./season { Season }
 import ./simulation { Faults }
 import ./tables { Rows, Table }
+import ./tally { Tally }
 
 // Joins shots with defensive events on simulated workers, which share the star players' pairs.
 type Command =
@@ -91,11 +93,14 @@ fn join(shots_file: cli.File, defense_file: cli.File, options: Join) {
     mishaps: chaos.schedule(cluster, input, options.crashes, options.slowdowns, options.seed),
   }
 
-  outcome = simulation.run(cluster, faults, input, (_, _) => {})
+  var counted = Tally.new(cluster.workers)
+  outcome = simulation.run(cluster, faults, input, (_, outbox) => counted.watch(outbox))
   io.save_or_print(out, add => {
     add(tables.joined_header(shots, defense))
     for part in outcome.parts { tables.write_pairs(part.pairs, add) }
   })
+
+  io.with_stdout(add => add(report.text(cluster, outcome, counted)))
 }
 
 fn run(command: Command) {

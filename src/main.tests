@@ -77,3 +77,58 @@ test "join doesn't overwrite an input, and reports a failed write" with scenario
     expect run_command("join shots defense -o nowhere/out").exit_code == 3
   })
 }
+
+const calm = "--delay 1 --loss 0 --repeats 0 --crashes 0 --slowdowns 0"
+
+// Each worker starts with 6 shots and 3 events. The home is sent the other's 9 rows, joins one
+// square of 6 by 6, and sends 12 rows for the other square.
+fn write_one_star() {
+  write_file("shots", "player\n" + "a\n".repeat(12))
+  write_file("defense", "player\n" + "a\n".repeat(6))
+}
+
+test "the report of a run that's small enough to work out by hand" with scenarios {
+  with_tool(() => {
+    write_one_star()
+    expect run_command("join shots defense -o out --workers 2 --limit 36 {calm}").stdout == """
+      Joined 12 shots and 6 defensive events into 72 pairs, in 4 ticks.
+
+      Players spread, with the estimate that was over the limit of 36 pairs
+      player  shots x events  pairs  estimate  reshapes  rectangles  workers  rows lent
+      a               12 x 6     72        72         1           2        2         12
+
+      Load
+      worker  pairs kept  pairs wasted  rows sent to it  pairs if not spread
+      0               36             0                9                   72
+      1               36             0               12                    0
+      The busiest worker made 50.0% of the table. Dividing by player alone, one would have made 100.0%.
+
+      Rows sent between workers
+      to their players' homes, with resends           9
+      for rectangles that were kept                  12
+      for rectangles that were taken back             0
+      for rectangles, again after a loss or a crash   0
+      in all                                         21
+      That's 1.17 for each input row.
+
+      Messages and faults
+      messages sent          6
+      messages lost          0
+      messages repeated      0
+      crashes                0
+      slowdowns              0
+      rectangles reassigned  0
+      rectangles divided     0
+
+      """
+  })
+}
+
+test "empty tables give a header, and a report with no ratios" with scenarios {
+  with_tool(() => {
+    write_file("empty", "player\n")
+    result = run_command("join empty empty -o out")
+    expect result.exit_code == 0 and read_file("out") == "player\n"
+    expect result.stdout.contains("No player was spread.") and not result.stdout.contains("%")
+  })
+}

@@ -1,5 +1,4 @@
-// Counts the work, the copying and the trouble in a run, by watching what the workers send and
-// note.
+// Counts the work, copying and trouble in a run, by watching what the workers send and note.
 import ./grid { WorkerId }
 import ./protocol { Event, Letter, Outbox }
 

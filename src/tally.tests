@@ -3,7 +3,7 @@ import ./samples
 import ./simulation { Faults }
 
 // Two workers each start with 6 shots and 3 events of one player, whose grid is two squares of 6
-// by 6. The home joins one and lends the other. `ticks` is how long the other worker is down.
+// by 6. The home joins one and lends the other. The mishap befalls the other worker.
 fn tally_of(mishap: machine.MishapKind?, ticks: Int) -> (Tally, WorkerId) {
   input = samples.rows("a".repeat(12), "a".repeat(6))
   cluster = samples.cluster(2, 36, input)

@@ -7,11 +7,15 @@ export LC_ALL=C
 tail -n +2 shots.csv | sort -t, -k1,1 > shots.sorted
 tail -n +2 defense.csv | sort -t, -k1,1 > defense.sorted
 join -t, shots.sorted defense.sorted | sort > expected
-test "$(wc -l < expected)" -gt 100000
+pairs=$(($(wc -l < expected)))
+test "$pairs" -gt 100000
 
 check() {
   "$PROGRAM" join shots.csv defense.csv --out joined.csv "$@" > report
   tail -n +2 joined.csv | sort | cmp - expected
+  # The load table's columns of pairs kept, and of pairs if not spread, each add up to the table.
+  totals=$(tr -d , < report | awk '/^[0-9]+ / { kept += $2; plain += $5 } END { print kept, plain }')
+  test "$totals" = "$pairs $pairs"
 }
 
 check

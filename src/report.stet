@@ -1,0 +1,121 @@
+// Words the report of a run's load and copying.
+import unicode { Align }
+import ./protocol { Cluster }
+import ./simulation { Outcome }
+import ./tally { Tally }
+
+const players_listed = 10
+
+pub fn text(cluster: Cluster, outcome: Outcome, counted: Tally) -> Text {
+  pairs = outcome.parts.sum(part => part.pairs.size)
+  summary = "Joined {cluster.tables.shots.with_commas()} shots and "
+    + "{cluster.tables.defense.with_commas()} defensive events into {pairs.with_commas()} pairs, "
+    + "in {outcome.ticks.with_commas()} ticks.\n"
+  sections = [
+    summary,
+    spread_players(cluster, outcome, counted),
+    load(cluster, outcome, counted),
+    copying(cluster, counted),
+    faults(outcome, counted),
+  ]
+
+  sections.join("\n")
+}
+
+fn spread_players(cluster: Cluster, outcome: Outcome, counted: Tally) -> Text {
+  names = counted.players
+    .filter_map((name, player) => player.spread_at.map(estimate => (name, estimate)))
+    .sorted_by(((name, _)) => -outcome.grids[name].sizes.seen.pairs())
+  limit = cluster.limit.with_commas()
+  if names.is_empty() { return "No player was spread. The limit is {limit} pairs.\n" }
+
+  var rows: List<List<Text>> = [
+    [
+      "player", "shots x events", "pairs", "estimate", "reshapes", "rectangles", "workers",
+      "rows lent",
+    ],
+  ]
+  for (name, estimate) in names.first_items(players_listed) {
+    ledger = outcome.grids[name]
+    seen = ledger.sizes.seen
+    player = counted.players[name]
+    workers = Set.of(ledger.done.map(lease => lease.worker)).size
+    figures = [seen.pairs(), estimate, player.reshapes, ledger.done.size, workers, player.rows_lent]
+    rows.push(numbers([name, "{seen.shots} x {seen.defense}"], figures))
+  }
+
+  var section = "Players spread, with the estimate that was over the limit of {limit} pairs\n"
+  section += aligned(rows)
+  if names.size > players_listed {
+    section += "and {(names.size - players_listed).with_commas()} more\n"
+  }
+
+  section
+}
+
+fn load(cluster: Cluster, outcome: Outcome, counted: Tally) -> Text {
+  var kept = List.filled(cluster.workers, 0), undivided = List.filled(cluster.workers, 0)
+  for part in outcome.parts { kept[part.worker] += part.pairs.size }
+  for _, ledger in outcome.grids { undivided[ledger.home] += ledger.sizes.seen.pairs() }
+
+  var rows: List<List<Text>> = [
+    ["worker", "pairs kept", "pairs wasted", "rows sent to it", "pairs if not spread"],
+  ]
+  for id, worker in counted.loads {
+    wasted = worker.pairs_made - kept[id]
+    rows.push(numbers(["{id}"], [kept[id], wasted, worker.rows_sent_to_it, undivided[id]]))
+  }
+
+  var section = "Load\n" + aligned(rows)
+  if kept.sum() > 0 {
+    section += "The busiest worker made {busiest_share(kept)} of the table. "
+    section += "Dividing by player alone, one would have made {busiest_share(undivided)}.\n"
+  }
+
+  section
+}
+
+fn busiest_share(pairs: [Int]) -> Text {
+  most = pairs.max() else panic("there is a worker")
+  "{(100.0 * F64(most) / F64(pairs.sum())).to_fixed(1)}%"
+}
+
+fn copying(cluster: Cluster, counted: Tally) -> Text {
+  total = counted.rows_to_homes + counted.rows_to_joiners
+  var section = "Rows sent between workers\n" + aligned([
+    numbers(["to their players' homes, with resends"], [counted.rows_to_homes]),
+    numbers(["for rectangles that were kept"], [counted.rows_accepted]),
+    numbers(["for rectangles that were taken back"], [counted.rows_taken_back()]),
+    numbers(["for rectangles, again after a loss or a crash"], [counted.rows_resent()]),
+    numbers(["in all"], [total]),
+  ])
+
+  if total > 0 {
+    ratio = F64(total) / F64(cluster.tables.rows())
+    section += "That's {ratio.to_fixed(2)} for each input row.\n"
+  }
+
+  section
+}
+
+fn faults(outcome: Outcome, counted: Tally) -> Text {
+  "Messages and faults\n" + aligned([
+    numbers(["messages sent"], [outcome.traffic.sent]),
+    numbers(["messages lost"], [outcome.traffic.lost]),
+    numbers(["messages repeated"], [outcome.traffic.repeated]),
+    numbers(["crashes"], [counted.crashes]),
+    numbers(["slowdowns"], [counted.slowdowns]),
+    numbers(["rectangles reassigned"], [counted.reassigned]),
+    numbers(["rectangles divided"], [counted.divided]),
+  ])
+}
+
+// A row of a table: its labels, and then its figures.
+fn numbers(labels: [Text], figures: [Int]) -> List<Text> {
+  labels + figures.map(figure => figure.with_commas())
+}
+
+fn aligned(rows: [List<Text>]) -> Text {
+  alignments = List.filled_by(rows[0].size, column => if column == 0 { Align.left } else { :right })
+  unicode.format_table(rows, alignments)
+}
