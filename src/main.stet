@@ -9,6 +9,7 @@ import ./protocol { Cluster, Delay, Speed, WorkerCount }
 import ./report
 import ./season { Season }
 import ./simulation { Faults }
+import ./story
 import ./tables { Rows, Table }
 import ./tally { Tally }
 
@@ -39,6 +40,7 @@ data Join {
   crashes: u16 = 2,          // times that a worker crashes and restarts
   slowdowns: u16 = 2,        // times that a worker slows down for a while
   seed: Int = 1,             // the same seed gives the same run
+  trace: Bool,               // print each decision and fault before the report
 }
 
 Command is cli.Cli
@@ -94,7 +96,13 @@ fn join(shots_file: cli.File, defense_file: cli.File, options: Join) {
   }
 
   var counted = Tally.new(cluster.workers)
-  outcome = simulation.run(cluster, faults, input, (_, outbox) => counted.watch(outbox))
+  outcome = simulation.run(cluster, faults, input, (now, outbox) => {
+    counted.watch(outbox)
+    if options.trace {
+      for line in story.lines(now, outbox) { Console.print(line) }
+    }
+  })
+
   io.save_or_print(out, add => {
     add(tables.joined_header(shots, defense))
     for part in outcome.parts { tables.write_pairs(part.pairs, add) }

@@ -132,3 +132,28 @@ test "empty tables give a header, and a report with no ratios" with scenarios {
     expect result.stdout.contains("No player was spread.") and not result.stdout.contains("%")
   })
 }
+
+test "--trace tells each decision, and then gives the same report" with scenarios {
+  with_tool(() => {
+    write_one_star()
+    command = "join shots defense -o out --workers 2 --limit 36 {calm}"
+    expect run_command("{command} --trace").stdout == """
+      tick 1: worker 0 expects a to be 12 x 6, and reshapes what's waiting into 2 rectangles
+      tick 1: worker 0 lends a [6..12 x 0..6] to worker 0
+      tick 1: worker 0 lends a [0..6 x 0..6] to worker 1
+      tick 3: worker 0 accepts a [6..12 x 0..6] from worker 0
+      tick 3: worker 0 accepts a [0..6 x 0..6] from worker 1
+      {run_command(command).stdout}
+      """
+  })
+}
+
+test "a seed repeats a run exactly, faults and all" with scenarios {
+  with_tool(() => {
+    write_one_star()
+    command = "join shots defense -o out --limit 9 --speed 1 --loss 30 --trace"
+    first = run_command(command)
+    expect first.exit_code == 0 and run_command(command) == first
+    expect run_command("{command} --seed 2").stdout != first.stdout
+  })
+}
