@@ -6,8 +6,8 @@ pub data Season { players: Size, stars: Size, star_share: Percent, seed: Int }
   where 1 <= players and stars <= players
 
 pub table Kind | header: Str {
-  shots        | "player,shot,game,zone,result"
-  defense      | "player,event,game,action"
+  shots        | "player,id,game,zone,result"
+  defense      | "player,id,game,action"
 }
 
 const games = 82
