@@ -197,11 +197,12 @@ fn Home.has_room(self, worker: WorkerId) -> Bool {
   @memory.peers[worker].pairs_lent < max(@cluster.limit, @cluster.speed * @cluster.round_trip())
 }
 
-// Ties go to the first worker from this one on, so that the homes don't all choose the same one.
+// Ties rotate. Otherwise the same few workers would get every rectangle that's ready while the
+// tables are still being read, when most workers are idle.
 fn Home.least_loaded(self, now: Tick) -> WorkerId? {
   var best: WorkerId? = none
   for offset in 0..@cluster.workers {
-    worker = (@id + offset) % @cluster.workers
+    worker = (@id + @next_lease + offset) % @cluster.workers
     load = @memory.peers[worker].pairs_lent
     is_lighter = if best is some(other) { load < @memory.peers[other].pairs_lent } else { true }
     if is_lighter and @has_room(worker) and @memory.peers[worker].is_trusted(now) { best = worker }

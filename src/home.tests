@@ -72,7 +72,7 @@ test "a silent worker's rectangle is reassigned, and its late result is ignored"
   lost = assignments(home.step(0))[1]
   home.on_finished(0, edit out)
   for now in 1..15 { expect assignments(home.step(now)).is_empty() }
-  expect assignments(home.step(15)) == [Assignment { to: 0, lease: 2, rows: lost.rows }]
+  expect assignments(home.step(15)) == [Assignment { to: 2, lease: 2, rows: lost.rows }]
 
   home.on_working(lost.to, lost.lease, 1, 16, edit out)
   expect out.letters.map(letter => letter.message) == [:cancel(lost.lease)]
@@ -100,8 +100,8 @@ test "a lagging rectangle is cut across its longer side, and shared by the other
 
   home.on_working(slow.to, slow.lease, 19, 2, edit out)
   expect assignments(home.step(2)).map(each => (each.to, each.rows)) == [
-    (0, Rows { shots: copy input.shots[2..4], defense: input.defense }),
-    (2, Rows { shots: copy input.shots[..2], defense: input.defense }),
+    (2, Rows { shots: copy input.shots[2..4], defense: input.defense }),
+    (0, Rows { shots: copy input.shots[..2], defense: input.defense }),
   ]
 
   home.on_finished(slow.lease, edit out)

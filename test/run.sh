@@ -14,7 +14,8 @@ check() {
   "$PROGRAM" join shots.csv defense.csv --out joined.csv "$@" > report
   tail -n +2 joined.csv | sort | cmp - expected
   # The load table's columns of pairs kept, and of pairs if not spread, each add up to the table.
-  totals=$(tr -d , < report | awk '/^[0-9]+ / { kept += $2; plain += $5 } END { print kept, plain }')
+  totals=$(tr -d , < report |
+    awk '/^[0-9]+ / { kept += $2; plain += $5 } END { print kept, plain }')
   test "$totals" = "$pairs $pairs"
 }
 
