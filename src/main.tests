@@ -124,6 +124,18 @@ test "the report of a run that's small enough to work out by hand" with scenario
   })
 }
 
+test "the report lists the ten largest players that were spread" with scenarios {
+  with_tool(() => {
+    // Player pN has N shots and N events.
+    rows = List.filled_by(12, index => "p{index + 10}\n".repeat(index + 10))
+    write_file("both", "player\n" + rows.join(""))
+    lines =
+      run_command("join both both -o out --limit 4 {calm}").stdout.lines().map(line => "{line}")
+    expect lines[4..14].map(line => "{line[..3]}") == List.filled_by(10, rank => "p{21 - rank}")
+    expect lines[14] == "and 2 more"
+  })
+}
+
 test "empty tables give a header, and a report with no ratios" with scenarios {
   with_tool(() => {
     write_file("empty", "player\n")
