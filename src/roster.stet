@@ -22,6 +22,8 @@ pub fn Roster.new(home: WorkerId, cluster: Cluster) -> Roster { Roster { home, c
 
 // Stores a batch, unless it's a repeat.
 pub fn Roster.store(edit self, scanner: WorkerId, chunk: Int, rows: Rows, scanned: Counts) {
+  require @batches.has((scanner, chunk)) or @scanned.plus(scanned).is_within(@cluster.tables)
+
   claim @batches.has((scanner, chunk))
   claim if (old @batches).has((scanner, chunk)) { identical(self, old self) }
 
