@@ -16,3 +16,25 @@
 4. A worker is sent only the rows that its rectangle needs.
 5. Slowdowns, crashes, and lost or repeated messages can delay the join, but it still ends.
 6. The report tells the truth about who did the work and what was copied.
+
+## Other rules that a user would notice
+- Players match byte for byte, and a blank name matches a blank name. Rows that look alike are
+  still separate rows.
+- The joined table has `player`, then the shot's columns prefixed `shot_`, then the event's prefixed
+  `defense_`. Its lines are grouped by player and rectangle, so their order depends on the run.
+- `--out` may not be one of the inputs.
+- A player's estimate is revised when more of that player's rows arrive, and when the last row of
+  all does.
+- A square is cut across its shots. No rectangle that's lent has more pairs than the limit.
+- A player under the limit is joined at home, even if that worker is slow or down for a while.
+- A worker is silent after five round trips without a message, and is given one more each time.
+- A rectangle is divided if its worker needs over twice as long as a healthy one would from the
+  start, and another worker can help. What the slow worker had joined of it is wasted.
+- A slow worker runs at an eighth of its speed. A crash or a slowdown lasts up to 30 round trips,
+  and one that overlaps another on the same worker is still counted.
+- What a worker writes in a tick is on its disk before its messages leave, so no write is torn.
+- There are at most 1,000 workers, since each keeps track of all the others, and at most 99% of
+  messages are lost, so that the join can end.
+- The report lists the ten largest players that were spread. `estimate` is the one at which a
+  rectangle first left home, and `reshapes` counts the revisions that changed how many were waiting.
+- The report doesn't count rows or messages that a worker sends to itself.
