@@ -8,11 +8,29 @@ pub data Sizes {
   ceiling: Counts,   // if every unread row is this player's
 } where seen.is_within(estimate) and estimate.is_within(ceiling)
 
+// Whether these sizes are right for the moment when `scanned` rows of the tables had been read.
+pub spec fn Sizes.follow_from(self, scanned: Counts, tables: Counts) -> Bool {
+  is_in_proportion(@estimate.shots, tables.shots, @seen.shots, scanned.shots)
+    and is_in_proportion(@estimate.defense, tables.defense, @seen.defense, scanned.defense)
+    and @ceiling.shots - @seen.shots == tables.shots - scanned.shots
+    and @ceiling.defense - @seen.defense == tables.defense - scanned.defense
+}
+
+// Whether `estimate` is the largest number that's no greater a share of `total` than `seen` is of
+// `scanned`. Nothing is expected of a player who has no rows yet.
+spec fn is_in_proportion(estimate: Int, total: Int, seen: Int, scanned: Int) -> Bool {
+  if seen == 0 {
+    estimate == 0
+  } else {
+    estimate * scanned <= seen * total < (estimate + 1) * scanned
+  }
+}
+
 // The sizes of a player who had `seen` of the first `scanned` rows of the two tables.
 pub fn sizes(seen: Counts, scanned: Counts, tables: Counts) -> Sizes {
   require seen.is_within(scanned), scanned.is_within(tables)
 
-  claim result.seen == seen
+  claim result.seen == seen and result.follow_from(scanned, tables)
   claim if scanned == tables { result.estimate == seen and result.ceiling == seen }
 
   Sizes {
@@ -26,6 +44,21 @@ pub fn sizes(seen: Counts, scanned: Counts, tables: Counts) -> Sizes {
       defense: seen.defense + (tables.defense - scanned.defense),
     },
   }
+}
+
+// An estimate is too high only if the player has had more than their true share of the rows read.
+// So nobody else is spread by mistake.
+pub proof fn fair_sample_never_overestimates(
+  guess: Sizes,
+  scanned: Counts,
+  tables: Counts,
+  truth: Counts,
+) {
+  require guess.follow_from(scanned, tables)
+  require guess.seen.shots * tables.shots <= truth.shots * scanned.shots
+  require guess.seen.defense * tables.defense <= truth.defense * scanned.defense
+
+  claim guess.estimate.shots * guess.estimate.defense <= truth.shots * truth.defense
 }
 
 // The sizes of any player before a row has been read.
