@@ -27,6 +27,10 @@ pub type Grid {
   // No work is started before all of its rows have arrived.
   claim every _, lease in @running { lease.rectangle.is_within(@sizes.seen) }
   claim every lease in @done { lease.rectangle.is_within(@sizes.seen) }
+  // Nobody is ever lent more pairs at once than the limit.
+  claim every piece in @waiting { fits(piece, @sizes, @limit) }
+  claim every _, lease in @running { lease.rectangle.pairs_within(@sizes.seen) <= @limit }
+  claim every lease in @done { lease.rectangle.pairs_within(@sizes.seen) <= @limit }
 
 spec fn holders(rectangles: [Rectangle], cell: Cell) -> Int {
   rectangles.count(each => each.has(cell))
@@ -37,6 +41,23 @@ spec fn leases_of(leases: [Lease], cell: Cell) -> Int {
 }
 
 spec fn exceeds(rows: Counts, limit: Int) -> Bool { rows.shots * rows.defense > limit }
+
+// Whether a piece needs no more cuts for now.
+spec fn fits(piece: Rectangle, sizes: Sizes, limit: Int) -> Bool {
+  piece.pairs_within(sizes.seen) == 0 or piece.pairs_within(sizes.estimate) <= limit
+}
+
+// Whether `piece` is `whole`, or comes from it by a series of cuts, each across the longer side of
+// a rectangle that was expected to exceed the limit.
+spec fn is_cut_from(piece: Rectangle, whole: Rectangle, expected: Counts, limit: Int) -> Bool {
+  decreases whole.shots.end - whole.shots.start + whole.defense.end - whole.defense.start
+
+  piece == whole
+    or (whole.pairs_within(expected) > limit
+      and whole.cut(expected) is some((first, second))
+      and (is_cut_from(piece, first, expected, limit)
+        or is_cut_from(piece, second, expected, limit)))
+}
 
 pub fn Grid.new(home: WorkerId, limit: Limit, tables: Counts) -> Grid {
   var waiting = List<Rectangle>()
@@ -65,6 +86,13 @@ pub fn Grid.reshape(edit self, sizes: Sizes) {
   // Nothing is cut unless the estimate exceeds the limit.
   claim exceeds(sizes.estimate, @limit) or @waiting.size <= (old @waiting).size
 
+  // Merging cuts nothing, and each cut after that is across the longer side.
+  claim every piece in @waiting {
+    any whole in merge_neighbors(old @waiting, sizes.ceiling) {
+      is_cut_from(piece, whole, sizes.estimate, @limit)
+    }
+  }
+
   wholes = merge_neighbors(@waiting, sizes.ceiling)
   @sizes = sizes
   @waiting = if sizes.estimate.pairs() > @limit { cut_all(wholes, sizes, @limit) } else { wholes }
@@ -78,14 +106,22 @@ fn merge_neighbors(rectangles: [Rectangle], ceiling: Counts) -> List<Rectangle> 
     holders(result, cell) == if ceiling.has(cell) { holders(rectangles, cell) } else { 0 }
   }
 
+  // No rectangle is split.
+  claim every each in rectangles { is_kept_whole(each, ceiling, result) }
+
   var wholes = List<Rectangle>()
   for at, next in rectangles {
+    invariant every each in rectangles[..at] { is_kept_whole(each, ceiling, wholes) }
     invariant every cell: Cell {
       holders(wholes, cell) == if ceiling.has(cell) { holders(rectangles[..at], cell) } else { 0 }
     }
 
     var whole = next.clipped(ceiling) else continue
     while wholes.last() is some(last) and last.merged(whole) is some(larger) {
+      invariant every each in rectangles[..at + 1] {
+        is_kept_whole(each, ceiling, wholes + [whole])
+      }
+
       invariant every cell: Cell {
         holders(wholes, cell) + Int(whole.has(cell))
           == if ceiling.has(cell) { holders(rectangles[..at + 1], cell) } else { 0 }
@@ -101,8 +137,18 @@ fn merge_neighbors(rectangles: [Rectangle], ceiling: Counts) -> List<Rectangle> 
   wholes
 }
 
+spec fn is_kept_whole(area: Rectangle, ceiling: Counts, wholes: [Rectangle]) -> Bool {
+  if area.clipped(ceiling) is some(part) {
+    any whole in wholes { whole.contains(part) }
+  }
+}
+
 fn cut_all(wholes: [Rectangle], sizes: Sizes, limit: Limit) -> List<Rectangle> {
   claim every cell: Cell { holders(result, cell) == holders(wholes, cell) }
+  claim every piece in result { fits(piece, sizes, limit) }
+  claim every piece in result {
+    any whole in wholes { is_cut_from(piece, whole, sizes.estimate, limit) }
+  }
 
   var pieces = List<Rectangle>()
   for whole in wholes { cut_to_fit(whole, sizes, limit, edit pieces) }
@@ -114,6 +160,11 @@ fn cut_all(wholes: [Rectangle], sizes: Sizes, limit: Limit) -> List<Rectangle> {
 fn cut_to_fit(whole: Rectangle, sizes: Sizes, limit: Limit, edit pieces: List<Rectangle>) {
   claim every cell: Cell {
     holders(pieces, cell) == holders(old pieces, cell) + Int(whole.has(cell))
+  }
+
+  claim (old pieces).is_prefix_of(pieces)
+  claim every at in (old pieces).size..pieces.size {
+    fits(pieces[at], sizes, limit) and is_cut_from(pieces[at], whole, sizes.estimate, limit)
   }
 
   is_too_large = whole.clipped(sizes.estimate) is some(expected) and expected.pairs() > limit
@@ -171,9 +222,11 @@ pub fn Grid.divide(edit self, number: Int) -> Bool {
   require @running.has(number)
 
   claim @done == old @done
+  claim result
+    == (exceeds(@sizes.estimate, @limit)
+      and (old @running)[number].rectangle.pairs_within(@sizes.seen) >= 2)
   claim if result {
-    exceeds(@sizes.estimate, @limit)
-      and not @running.has(number)
+    not @running.has(number)
       and (old @running)[number].rectangle.cut(@sizes.estimate) is some((first, second))
       and @waiting == old @waiting + [first, second]
   } else {

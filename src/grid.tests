@@ -47,6 +47,19 @@ test "a wild early estimate makes few rectangles" {
   expect grid.waiting.size <= 41
 }
 
+// A sliver copies many rows for few pairs, which is the harm that cutting the longer side prevents.
+test "no piece is a sliver, unless the player's rectangle is that thin" {
+  limit = each(1, 7, 30, 100)
+  for shots in 1..30 {
+    for defense in 1..30 {
+      for piece in settled(counts(shots, defense), limit).shapes() {
+        expect piece.shots == shots or piece.defense <= 2 * piece.shots + 1
+        expect piece.defense == defense or piece.shots <= 2 * piece.defense + 1
+      }
+    }
+  }
+}
+
 test "a result is accepted once" {
   var grid = settled(counts(2, 2), 4)
   lease = grid.lend(7, 0)

@@ -55,6 +55,19 @@ pub fn Rectangle.is_within(self, counts: Counts) -> Bool {
   @shots.end <= counts.shots and @defense.end <= counts.defense
 }
 
+pub spec fn Rectangle.contains(self, part: Rectangle) -> Bool {
+  @shots.start <= part.shots.start
+    and part.shots.end <= @shots.end
+    and @defense.start <= part.defense.start
+    and part.defense.end <= @defense.end
+}
+
+// The pairs that it would have if the player had only so many rows.
+pub spec fn Rectangle.pairs_within(self, counts: Counts) -> Int {
+  max(min(@shots.end, counts.shots) - @shots.start, 0)
+    * max(min(@defense.end, counts.defense) - @defense.start, 0)
+}
+
 // Returns the part that would be left if the player had only so many rows.
 pub fn Rectangle.clipped(self, counts: Counts) -> Rectangle? {
   claim every cell: Cell {
