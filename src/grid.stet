@@ -59,7 +59,18 @@ spec fn is_cut_from(piece: Rectangle, whole: Rectangle, expected: Counts, limit:
         or is_cut_from(piece, second, expected, limit)))
 }
 
+// Whether it has these settings, and hasn't counted a row or made a lease.
+pub spec fn Grid.is_blank(self, home: WorkerId, limit: Limit) -> Bool {
+  @home == home
+    and @limit == limit
+    and @sizes.seen == rectangle.no_rows
+    and @running.is_empty()
+    and @done.is_empty()
+}
+
 pub fn Grid.new(home: WorkerId, limit: Limit, tables: Counts) -> Grid {
+  claim result.is_blank(home, limit)
+
   var waiting = List<Rectangle>()
   if rectangle.covering(tables) is some(whole) { waiting.push(whole) }
   Grid { home, limit, sizes: estimate.unknown(tables), waiting }

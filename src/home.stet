@@ -81,7 +81,7 @@ pub fn Home.on_batch(
 
 pub fn Home.on_finished(edit self, number: Int, edit out: Outbox) {
   loan = @close_loan(number) else return
-  lease = @roster.players[loan.player].grid.accept(number) else panic("a loan is running")
+  lease = @roster.accept(loan.player, number) else panic("a loan is running")
   out.note(:accepted(loan.player, lease))
 }
 
@@ -102,7 +102,7 @@ pub fn Home.on_working(
   if not is_lagging(@cluster, loan.lease, ticks_left) { return }
   @avoid(from, now)
   has_helper = @memory.peers.any(peer => peer.is_trusted(now))
-  if has_helper and @roster.players[loan.player].grid.divide(number) {
+  if has_helper and @roster.divide(loan.player, number) {
     @cancel(loan, edit out)
     out.note(:divided(loan.player, loan.lease))
   }
@@ -140,7 +140,7 @@ fn Home.reassign_from_silent(edit self, now: Tick, edit out: Outbox) {
     @memory.peers[worker].times_silent += 1
     @avoid(worker, now)
     for loan in @memory.loans.values().filter(each => each.lease.worker == worker) {
-      @roster.players[loan.player].grid.take_back(loan.lease.number)
+      @roster.take_back(loan.player, loan.lease.number)
       @cancel(loan, edit out)
       out.note(:reassigned(loan.player, loan.lease))
     }
@@ -213,7 +213,7 @@ fn Home.least_loaded(self, now: Tick) -> WorkerId? {
 
 // Returns false if none of the player's rectangles is ready.
 fn Home.lend(edit self, player: Str, worker: WorkerId, now: Tick, edit out: Outbox) -> Bool {
-  lease = @roster.players[player].grid.lend(@next_lease, worker) else return false
+  lease = @roster.lend(player, @next_lease, worker) else return false
   @next_lease += 1
   @open_loan(player, lease, now)
   @send_rows(lease.number, now, edit out)

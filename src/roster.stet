@@ -1,21 +1,73 @@
 // What a home keeps on its disk about its players: their rows, in the order that they arrived, and
 // their grids. This is where heavy players are detected.
 import ./estimate
-import ./grid { Grid, WorkerId }
+import ./grid { Grid, Lease, WorkerId }
 import ./protocol { Cluster, Outbox }
 import ./rectangle { Counts, no_rows }
-import ./tables { Rows }
+import ./tables { Row, Rows, rows_of }
 
 // A row's position in `rows` is its position in the grid, so rows are only ever appended.
 pub data Player { rows: Rows, grid: Grid }
 
 pub type Roster {
+  pub readonly home: WorkerId,
+  pub readonly cluster: Cluster,
+  pub readonly players: Map<Text, Player> = Map(),
+  batches: Set<(WorkerId, Int)> = Set(),   // those that are stored, by scanner and chunk
+  pub readonly scanned: Counts = no_rows,  // the rows, of any home, that those batches stand for
+  stale: Set<Text> = Set(),                // the players whose grids need revising
+}
+  // Each grid has the limit that the user chose.
+  claim every _, player in @players {
+    player.grid.home == @home and player.grid.limit == @cluster.limit
+  }
+  // A grid counts only rows that are here. Unless it's due for revising, it counts them all, and
+  // its estimate is exact once both tables are read.
+  claim every _, player in @players { player.grid.sizes.seen.is_within(player.rows.counts()) }
+  claim every name, player in @players {
+    @stale.has(name) or player.is_up_to_date(@scanned, @cluster.tables)
+  }
+
+spec fn Player.is_up_to_date(self, scanned: Counts, tables: Counts) -> Bool {
+  @grid.sizes.seen == @rows.counts()
+    and (scanned != tables or @grid.sizes.estimate == @rows.counts())
+}
+
+pub spec fn shots_of(name: Str, players: Map<Text, Player>) -> [Frozen<Row>] {
+  if players.get(name) is some(player) { player.rows.shots } else { [] }
+}
+
+pub spec fn defense_of(name: Str, players: Map<Text, Player>) -> [Frozen<Row>] {
+  if players.get(name) is some(player) { player.rows.defense } else { [] }
+}
+
+// Whether each of these rows was appended once, to its own player, with the earlier rows left put.
+spec fn has_gained(
+  after: Map<Text, Player>,
+  before: Map<Text, Player>,
+  shots: [Frozen<Row>],
+  defense: [Frozen<Row>],
+) -> Bool {
+  every name: Text {
+    shots_of(name, after) == shots_of(name, before) + rows_of(name, shots)
+      and defense_of(name, after) == defense_of(name, before) + rows_of(name, defense)
+  }
+}
+
+// Whether the earlier players still have the same grids, and any others have blank ones.
+spec fn keeps_grids(
+  after: Map<Text, Player>,
+  before: Map<Text, Player>,
   home: WorkerId,
   cluster: Cluster,
-  pub players: Map<Text, Player> = Map(),
-  batches: Set<(WorkerId, Int)> = Set(),  // those that are stored, by scanner and chunk
-  scanned: Counts = no_rows,              // the rows, of any home, that those batches stand for
-  stale: Set<Text> = Set(),               // the players whose grids need revising
+) -> Bool {
+  (every name, _ in before { after.has(name) }) and every name, player in after {
+    if before.get(name) is some(earlier) {
+      identical(player.grid, earlier.grid)
+    } else {
+      player.grid.is_blank(home, cluster.limit)
+    }
+  }
 }
 
 pub fn Roster.new(home: WorkerId, cluster: Cluster) -> Roster { Roster { home, cluster } }
@@ -25,52 +77,132 @@ pub fn Roster.store(edit self, scanner: WorkerId, chunk: Int, rows: Rows, scanne
   require @batches.has((scanner, chunk)) or @scanned.plus(scanned).is_within(@cluster.tables)
 
   claim @batches.has((scanner, chunk))
-  claim if (old @batches).has((scanner, chunk)) { identical(self, old self) }
+  claim if (old @batches).has((scanner, chunk)) {
+    identical(self, old self)
+  } else {
+    has_gained(@players, old @players, rows.shots, rows.defense)
+      and keeps_grids(@players, old @players, @home, @cluster)
+      and @scanned == (old @scanned).plus(scanned)
+  }
 
   if @batches.has((scanner, chunk)) { return }
   @batches.add((scanner, chunk))
-  for row in rows.shots {
-    @touch(row.player)
-    @players[row.player].rows.shots.push(row)
-  }
-
-  for row in rows.defense {
-    @touch(row.player)
-    @players[row.player].rows.defense.push(row)
-  }
-
+  append_rows(edit @players, edit @stale, rows, @home, @cluster)
   @scanned = @scanned.plus(scanned)
   if @scanned == @cluster.tables { @stale.extend(@players.keys()) }
 }
 
-fn Roster.touch(edit self, name: Str) {
-  @stale.add(name)
-  if not @players.has(name) {
-    @players[name] = Player {
-      rows: Rows {},
-      grid: Grid.new(@home, @cluster.limit, @cluster.tables),
-    }
+fn append_rows(
+  edit players: Map<Text, Player>,
+  edit stale: Set<Text>,
+  rows: Rows,
+  home: WorkerId,
+  cluster: Cluster,
+) {
+  claim has_gained(players, old players, rows.shots, rows.defense)
+  claim keeps_grids(players, old players, home, cluster)
+  claim marks_changes(stale, old stale, players, old players)
+
+  for at, row in rows.shots {
+    invariant has_gained(players, old players, rows.shots[..at], [])
+    invariant keeps_grids(players, old players, home, cluster)
+    invariant marks_changes(stale, old stale, players, old players)
+
+    stale.add(row.player)
+    if not players.has(row.player) { players[row.player] = Player.new(home, cluster) }
+    players[row.player].rows.shots.push(row)
   }
+
+  for at, row in rows.defense {
+    invariant has_gained(players, old players, rows.shots, rows.defense[..at])
+    invariant keeps_grids(players, old players, home, cluster)
+    invariant marks_changes(stale, old stale, players, old players)
+
+    stale.add(row.player)
+    if not players.has(row.player) { players[row.player] = Player.new(home, cluster) }
+    players[row.player].rows.defense.push(row)
+  }
+}
+
+// Whether each player who isn't marked stale wasn't before, and hasn't changed.
+spec fn marks_changes(
+  stale: Set<Text>,
+  stale_before: Set<Text>,
+  after: Map<Text, Player>,
+  before: Map<Text, Player>,
+) -> Bool {
+  every name, player in after {
+    stale.has(name) or (not stale_before.has(name) and identical(before.get(name), some(player)))
+  }
+}
+
+fn Player.new(home: WorkerId, cluster: Cluster) -> Player {
+  Player { rows: Rows {}, grid: Grid.new(home, cluster.limit, cluster.tables) }
 }
 
 // Reshapes the grid of each player who has new rows, or of every player once the last row is in.
 // Returns their names.
 pub fn Roster.revise(edit self, edit out: Outbox) -> List<Text> {
-  names = @stale.keys()
-  @stale.clear()
-  for name in names {
-    edit player = @players[name]
-    sizes = estimate.sizes(player.rows.counts(), @scanned, @cluster.tables)
-    rectangles_before = player.grid.waiting.size
-    was_heavy = player.grid.is_heavy()
-    player.grid.reshape(sizes)
-    if player.grid.waiting.size != rectangles_before and (was_heavy or player.grid.is_heavy()) {
-      out.note(:reshaped(name, sizes.estimate, player.grid.waiting.size))
-    }
+  claim result == (old @stale).keys() and @stale.is_empty()
+
+  // The new estimates are scaled from the rows that have really arrived.
+  claim every name in result {
+    @players[name].grid.sizes.follow_from(@scanned, @cluster.tables)
   }
 
+  names = @stale.keys()
+  for at, name in names {
+    invariant every earlier in names[..at] {
+      @players.get(earlier) is some(revised)
+        and revised.is_up_to_date(@scanned, @cluster.tables)
+        and revised.grid.sizes.follow_from(@scanned, @cluster.tables)
+    }
+
+    @revise_player(name, edit out)
+  }
+
+  @stale.clear()
   names
 }
 
+fn Roster.revise_player(edit self, name: Str, edit out: Outbox) {
+  edit player = @players[name]
+  sizes = estimate.sizes(player.rows.counts(), @scanned, @cluster.tables)
+  rectangles_before = player.grid.waiting.size
+  was_heavy = player.grid.is_heavy()
+  player.grid.reshape(sizes)
+  if player.grid.waiting.size != rectangles_before and (was_heavy or player.grid.is_heavy()) {
+    out.note(:reshaped(name, sizes.estimate, player.grid.waiting.size))
+  }
+}
+
 // Whether every grid has its true size.
-pub fn Roster.is_settled(self) -> Bool { @scanned == @cluster.tables and @stale.is_empty() }
+pub fn Roster.is_settled(self) -> Bool {
+  claim if result {
+    every _, player in @players { player.grid.sizes.seen == player.rows.counts() }
+  }
+
+  @scanned == @cluster.tables and @stale.is_empty()
+}
+
+// These four change one player's grid, as the grid's own methods do.
+
+pub fn Roster.lend(edit self, name: Str, number: Int, worker: WorkerId) -> Lease? {
+  // Pairs leave their home only if their estimated count exceeds the user's limit.
+  claim if result is not none and worker != @home {
+    @players[name].grid.sizes.estimate.shots * @players[name].grid.sizes.estimate.defense
+      > @cluster.limit
+  }
+
+  @players[name].grid.lend(number, worker)
+}
+
+pub fn Roster.accept(edit self, name: Str, number: Int) -> Lease? {
+  @players[name].grid.accept(number)
+}
+
+pub fn Roster.take_back(edit self, name: Str, number: Int) { @players[name].grid.take_back(number) }
+
+pub fn Roster.divide(edit self, name: Str, number: Int) -> Bool {
+  @players[name].grid.divide(number)
+}

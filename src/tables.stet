@@ -18,6 +18,11 @@ pub data Pair { shot: Frozen<Row>, defense: Frozen<Row> }
 
 pub fn Rows.counts(self) -> Counts { Counts { shots: @shots.size, defense: @defense.size } }
 
+// The rows of one player, in their order.
+pub spec fn rows_of(player: Str, rows: [Frozen<Row>]) -> [Frozen<Row>] {
+  rows.filter(row => row.player == player)
+}
+
 // Given one player's rows, returns those that a rectangle of that player's pairs needs.
 pub fn Rows.needed_by(self, area: Rectangle) -> Rows {
   require area.is_within(@counts())
