@@ -21,7 +21,7 @@ fn Peer.is_trusted(self, now: Tick) -> Bool { now >= @avoided_until }
 // The round trips of silence after which a worker's rectangles are first reassigned.
 const base_patience = 5
 
-// What a crash wipes out. The roster and the next lease's number are on disk.
+// What a crash wipes out. The roster is on disk.
 type Memory {
   loans: Map<Int, Loan> = Map(),
   peers: List<Peer>,
@@ -31,12 +31,16 @@ type Memory {
   heavy: Deque<Text> = Deque(),
 }
 
-pub type Home {
-  id: WorkerId,
-  cluster: Cluster,
-  pub readonly roster: Roster,
-  next_lease: Int = 0,
-  memory: Memory,
+pub type Home { id: WorkerId, cluster: Cluster, pub readonly roster: Roster, memory: Memory }
+
+// Whether the only rows that it has sent since `before` are those of its leases' rectangles, each
+// to the worker that holds the lease.
+pub spec fn Home.keeps_grants(self, before: Home, out: Outbox, out_before: Outbox) -> Bool {
+  before.roster.grants.is_prefix_of(@roster.grants)
+    and out.adds_only(
+      out_before,
+      letter => letter.message is not :batch(..) and roster.keeps_grant(letter, @roster.grants),
+    )
 }
 
 pub fn Home.new(id: WorkerId, cluster: Cluster) -> Home {
@@ -75,11 +79,15 @@ pub fn Home.on_batch(
   scanned: Counts,
   edit out: Outbox,
 ) {
+  claim @keeps_grants(old self, out, old out)
+
   @roster.store(from, chunk, rows, scanned)
   out.send(from, :stored(chunk))
 }
 
 pub fn Home.on_finished(edit self, number: Int, edit out: Outbox) {
+  claim @keeps_grants(old self, out, old out)
+
   loan = @close_loan(number) else return
   lease = @roster.accept(loan.player, number) else panic("a loan is running")
   out.note(:accepted(loan.player, lease))
@@ -94,6 +102,8 @@ pub fn Home.on_working(
   now: Tick,
   edit out: Outbox,
 ) {
+  claim @keeps_grants(old self, out, old out)
+
   loan = @memory.loans.get(number) else {
     out.send(from, :cancel(number))
     return
@@ -114,6 +124,8 @@ fn is_lagging(cluster: Cluster, lease: Lease, ticks_left: Tick) -> Bool {
 }
 
 pub fn Home.on_unknown(edit self, number: Int, now: Tick, edit out: Outbox) {
+  claim @keeps_grants(old self, out, old out)
+
   loan = @memory.loans.get(number) else return
 
   // If the rows were sent lately, this answer may be older than they are.
@@ -121,6 +133,8 @@ pub fn Home.on_unknown(edit self, number: Int, now: Tick, edit out: Outbox) {
 }
 
 pub fn Home.tick(edit self, now: Tick, edit out: Outbox) {
+  claim @keeps_grants(old self, out, old out)
+
   for player in @roster.revise(edit out) { @enqueue(player) }
   if now % @cluster.round_trip() == 0 {
     @reassign_from_silent(now, edit out)
@@ -134,12 +148,18 @@ pub fn Home.tick(edit self, now: Tick, edit out: Outbox) {
 // A silent worker may only be cut off, and may yet finish. That's harmless, since the grid accepts
 // no result for a lease that it has taken back.
 fn Home.reassign_from_silent(edit self, now: Tick, edit out: Outbox) {
+  claim @keeps_grants(old self, out, old out)
+
   for worker in 0..@cluster.workers {
+    invariant @keeps_grants(old self, out, old out)
+
     peer = @memory.peers[worker]
     if peer.pairs_lent == 0 or now - peer.quiet_since < @patience(worker) { continue }
     @memory.peers[worker].times_silent += 1
     @avoid(worker, now)
     for loan in @memory.loans.values().filter(each => each.lease.worker == worker) {
+      invariant @keeps_grants(old self, out, old out)
+
       @roster.take_back(loan.player, loan.lease.number)
       @cancel(loan, edit out)
       out.note(:reassigned(loan.player, loan.lease))
@@ -158,12 +178,16 @@ fn Home.avoid(edit self, worker: WorkerId, now: Tick) {
 
 // Ends a loan that the grid has taken back.
 fn Home.cancel(edit self, loan: Loan, edit out: Outbox) {
+  claim @keeps_grants(old self, out, old out)
+
   _ = @close_loan(loan.lease.number)
   @enqueue(loan.player)
   out.send(loan.lease.worker, :cancel(loan.lease.number))
 }
 
 fn Home.ask_about_loans(self, now: Tick, edit out: Outbox) {
+  claim @keeps_grants(self, out, old out)
+
   for number, loan in @memory.loans {
     if now - loan.sent_at >= @cluster.round_trip() { out.send(loan.lease.worker, :ask(number)) }
   }
@@ -179,13 +203,21 @@ fn Home.is_heavy(self, player: Str) -> Bool { @roster.players[player].grid.is_he
 // A player whose estimate has crossed the limit is in the other queue by now, so in both of these
 // loops the old entry is just dropped.
 fn Home.lend_light(edit self, now: Tick, edit out: Outbox) {
+  claim @keeps_grants(old self, out, old out)
+
   while @has_room(@id) and @memory.light.pop_front() is some(player) {
+    invariant @keeps_grants(old self, out, old out)
+
     if not @is_heavy(player) and @lend(player, @id, now, edit out) { @enqueue(player) }
   }
 }
 
 fn Home.lend_heavy(edit self, now: Tick, edit out: Outbox) {
+  claim @keeps_grants(old self, out, old out)
+
   while not @memory.heavy.is_empty() and @least_loaded(now) is some(worker) {
+    invariant @keeps_grants(old self, out, old out)
+
     player = @memory.heavy.pop_front() else panic("the queue isn't empty")
     if @is_heavy(player) and @lend(player, worker, now, edit out) { @enqueue(player) }
   }
@@ -202,7 +234,7 @@ fn Home.has_room(self, worker: WorkerId) -> Bool {
 fn Home.least_loaded(self, now: Tick) -> WorkerId? {
   var best: WorkerId? = none
   for offset in 0..@cluster.workers {
-    worker = (@id + @next_lease + offset) % @cluster.workers
+    worker = (@id + @roster.next_lease + offset) % @cluster.workers
     load = @memory.peers[worker].pairs_lent
     is_lighter = if best is some(other) { load < @memory.peers[other].pairs_lent } else { true }
     if is_lighter and @has_room(worker) and @memory.peers[worker].is_trusted(now) { best = worker }
@@ -213,8 +245,9 @@ fn Home.least_loaded(self, now: Tick) -> WorkerId? {
 
 // Returns false if none of the player's rectangles is ready.
 fn Home.lend(edit self, player: Str, worker: WorkerId, now: Tick, edit out: Outbox) -> Bool {
-  lease = @roster.lend(player, @next_lease, worker) else return false
-  @next_lease += 1
+  claim @keeps_grants(old self, out, old out)
+
+  lease = @roster.lend(player, worker) else return false
   @open_loan(player, lease, now)
   @send_rows(lease.number, now, edit out)
   out.note(:lent(player, lease, @roster.players[player].grid.sizes.estimate))
@@ -223,8 +256,7 @@ fn Home.lend(edit self, player: Str, worker: WorkerId, now: Tick, edit out: Outb
 
 fn Home.send_rows(edit self, number: Int, now: Tick, edit out: Outbox) {
   edit loan = @memory.loans[number]
-  rows = @roster.players[loan.player].rows.needed_by(loan.lease.rectangle)
-  out.send(loan.lease.worker, :assign(number, rows))
+  @roster.send_rows(loan.player, number, edit out)
   loan.sent_at = now
 }
 

@@ -66,3 +66,12 @@ pub fn Outbox.send(edit self, to: WorkerId, take message: Message) {
 }
 
 pub fn Outbox.note(edit self, take event: Event) { @events.push(event) }
+
+// Whether this is the outbox `before`, with only more letters from its worker that pass a test.
+pub spec fn Outbox.adds_only(self, before: Outbox, is_allowed: fn(Letter) -> Bool) -> Bool {
+  @worker == before.worker
+    and before.letters.is_prefix_of(@letters)
+    and every at in before.letters.size..@letters.size {
+      @letters[at].from == @worker and is_allowed(@letters[at])
+    }
+}

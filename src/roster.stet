@@ -2,12 +2,15 @@
 // their grids. This is where heavy players are detected.
 import ./estimate
 import ./grid { Grid, Lease, WorkerId }
-import ./protocol { Cluster, Outbox }
+import ./protocol { Cluster, Letter, Outbox }
 import ./rectangle { Counts, no_rows }
 import ./tables { Row, Rows, rows_of }
 
 // A row's position in `rows` is its position in the grid, so rows are only ever appended.
 pub data Player { rows: Rows, grid: Grid }
+
+// For proofs: who was given a lease, and the rows that its rectangle spanned at the time.
+pub spec data Grant { worker: WorkerId, rows: Rows }
 
 pub type Roster {
   pub readonly home: WorkerId,
@@ -16,7 +19,12 @@ pub type Roster {
   batches: Set<(WorkerId, Int)> = Set(),   // those that are stored, by scanner and chunk
   pub readonly scanned: Counts = no_rows,  // the rows, of any home, that those batches stand for
   stale: Set<Text> = Set(),                // the players whose grids need revising
+  pub readonly next_lease: Size = 0,
+  pub readonly grants: ProofOnly<List<Grant>> = proof_only([]),  // by lease number
 }
+  // No two leases share a number, and a lease's rectangle spans the same rows for ever.
+  claim @grants.size == @next_lease
+  claim every _, player in @players { player.agrees_with(@grants) }
   // Each grid has the limit that the user chose.
   claim every _, player in @players {
     player.grid.home == @home and player.grid.limit == @cluster.limit
@@ -27,6 +35,18 @@ pub type Roster {
   claim every name, player in @players {
     @stale.has(name) or player.is_up_to_date(@scanned, @cluster.tables)
   }
+
+pub spec fn Player.agrees_with(self, grants: [Grant]) -> Bool {
+  (every number, lease in @grid.running {
+    lease.number == number and is_granted(lease, @rows, grants)
+  }) and every lease in @grid.done { is_granted(lease, @rows, grants) }
+}
+
+pub spec fn is_granted(lease: Lease, rows: Rows, grants: [Grant]) -> Bool {
+  grants.get(lease.number) is some(grant)
+    and grant.worker == lease.worker
+    and grant.rows.are_spanned_by(lease.rectangle, rows)
+}
 
 spec fn Player.is_up_to_date(self, scanned: Counts, tables: Counts) -> Bool {
   @grid.sizes.seen == @rows.counts()
@@ -185,16 +205,42 @@ pub fn Roster.is_settled(self) -> Bool {
   @scanned == @cluster.tables and @stale.is_empty()
 }
 
+// Sends a running lease's worker the rows of its rectangle.
+pub fn Roster.send_rows(self, name: Str, number: Int, edit out: Outbox) {
+  claim out.letters.size == (old out.letters).size + 1
+  claim out.adds_only(old out, letter => {
+    letter.message is :assign(sent, _) and sent == number and keeps_grant(letter, @grants)
+  })
+
+  player = @players[name]
+  lease = player.grid.running[number]
+  out.send(lease.worker, :assign(number, player.rows.needed_by(lease.rectangle)))
+}
+
+// Whether a letter that assigns a lease goes to that lease's worker, with just its rectangle's
+// rows.
+pub spec fn keeps_grant(letter: Letter, grants: [Grant]) -> Bool {
+  if letter.message is :assign(number, rows) {
+    grants.get(number) is some(grant) and letter.to == grant.worker and rows == grant.rows
+  }
+}
+
 // These four change one player's grid, as the grid's own methods do.
 
-pub fn Roster.lend(edit self, name: Str, number: Int, worker: WorkerId) -> Lease? {
+pub fn Roster.lend(edit self, name: Str, worker: WorkerId) -> Lease? {
+  claim (old @grants).is_prefix_of(@grants)
+
   // Pairs leave their home only if their estimated count exceeds the user's limit.
   claim if result is not none and worker != @home {
     @players[name].grid.sizes.estimate.shots * @players[name].grid.sizes.estimate.defense
       > @cluster.limit
   }
 
-  @players[name].grid.lend(number, worker)
+  lease = try @players[name].grid.lend(@next_lease, worker)
+  @next_lease += 1
+  @grants =
+    proof_only(@grants + [Grant { worker, rows: @players[name].rows.needed_by(lease.rectangle) }])
+  lease
 }
 
 pub fn Roster.accept(edit self, name: Str, number: Int) -> Lease? {

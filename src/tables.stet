@@ -23,6 +23,14 @@ pub spec fn rows_of(player: Str, rows: [Frozen<Row>]) -> [Frozen<Row>] {
   rows.filter(row => row.player == player)
 }
 
+// Whether these are just the rows of `all` that lie along the sides of a rectangle.
+pub spec fn Rows.are_spanned_by(self, area: Rectangle, all: Rows) -> Bool {
+  area.shots.end <= all.shots.size
+    and area.defense.end <= all.defense.size
+    and @shots == all.shots[area.shots.start..area.shots.end]
+    and @defense == all.defense[area.defense.start..area.defense.end]
+}
+
 // Given one player's rows, returns those that a rectangle of that player's pairs needs.
 pub fn Rows.needed_by(self, area: Rectangle) -> Rows {
   require area.is_within(@counts())
