@@ -9,6 +9,14 @@ pub type Job { pub readonly rows: Rows, pub readonly pairs: List<Pair> = [] }
       and pair.defense == @rows.defense[at % @rows.defense.size]
   }
 
+// Whether these are all the pairs of some rows, shot by shot, with none skipped or repeated.
+pub spec fn are_pairs_of(pairs: [Pair], rows: Rows) -> Bool {
+  pairs.size == rows.shots.size * rows.defense.size and every at, pair in pairs {
+    pair.shot == rows.shots[at / rows.defense.size]
+      and pair.defense == rows.defense[at % rows.defense.size]
+  }
+}
+
 pub fn Job.new(take rows: Rows) -> Job { Job { rows } }
 
 pub fn Job.pairs_left(self) -> Int {

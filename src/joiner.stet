@@ -2,7 +2,7 @@
 // on this worker's disk, and is part of the joined table only if its home accepts it.
 import ./grid { WorkerId }
 import ./job { Job }
-import ./protocol { Cluster, Outbox, Tick }
+import ./protocol { Cluster, Letter, Outbox, Tick }
 import ./tables { Pair, Rows }
 
 // Each home numbers its own leases.
@@ -20,19 +20,44 @@ pub type Joiner {
   cluster: Cluster,
   saved: Map<Ticket, List<Pair>> = Map(),
   memory: Memory = Memory {},
+  // For proofs: the rows that came with each ticket.
+  pub readonly assigned: ProofOnly<SpecMap<Ticket, Rows>> = proof_only(SpecMap()),
+}
+  // Each job is on its own ticket's rows, and each saved result is all of their pairs.
+  claim every ticket, current in @memory.jobs { @assigned.get(ticket) == current.rows }
+  claim every ticket, pairs in @saved {
+    @assigned.get(ticket) is some(rows) and job.are_pairs_of(pairs, rows)
+  }
+
+// Whether a letter is an answer about a lease, which says "finished" only of a result that's saved.
+pub spec fn Joiner.is_true_answer(self, letter: Letter) -> Bool {
+  letter.message is :working(..) | :unknown(_)
+    or (letter.message is :finished(lease) and @saved.has(Ticket { home: letter.to, lease }))
 }
 
 pub fn Joiner.new(cluster: Cluster) -> Joiner { Joiner { cluster } }
 
-pub fn Joiner.restart(edit self) { @memory = Memory {} }
+pub fn Joiner.restart(edit self) {
+  // A crash loses no result.
+  claim identical(@saved, old @saved)
+
+  @memory = Memory {}
+}
 
 pub fn Joiner.on_assign(edit self, ticket: Ticket, rows: Rows) {
+  claim @saved.has(ticket) or @memory.jobs.has(ticket)
+  claim identical(@assigned, old @assigned)
+    or identical(@assigned, (old @assigned).with_entry(ticket, rows))
+
   if @saved.has(ticket) or @memory.jobs.has(ticket) { return }
   @memory.jobs[ticket] = Job.new(rows)
   @memory.queue.push_back(ticket)
+  @assigned = proof_only(@assigned.with_entry(ticket, rows))
 }
 
 pub fn Joiner.on_ask(self, ticket: Ticket, edit out: Outbox) {
+  claim out.adds_only(old out, letter => @is_true_answer(letter))
+
   if @saved.has(ticket) {
     out.send(ticket.home, :finished(ticket.lease))
   } else if @memory.jobs.get(ticket) is some(current) {
@@ -48,6 +73,9 @@ pub fn Joiner.on_cancel(edit self, ticket: Ticket) { _ = @memory.jobs.swap_remov
 
 // Takes one turn, and returns the number of pairs that it made.
 pub fn Joiner.work(edit self, now: Tick, edit out: Outbox) -> Int {
+  claim out.adds_only(old out, letter => @is_true_answer(letter))
+  claim every ticket, _ in old @saved { @saved.has(ticket) }
+
   if @memory.last_turn is some(last) { @memory.ticks_per_turn = now - last }
   @memory.last_turn = now
 
@@ -69,5 +97,7 @@ pub fn Joiner.work(edit self, now: Tick, edit out: Outbox) -> Int {
 
 // Hands over a saved result, once the join has ended.
 pub fn Joiner.collect(edit self, ticket: Ticket) -> List<Pair> {
+  claim @assigned.get(ticket) is some(rows) and job.are_pairs_of(result, rows)
+
   @saved.swap_remove(ticket) else panic("an accepted result is saved, and is collected once")
 }
