@@ -11,10 +11,34 @@ pub const chunk_rows = 8
 type Unconfirmed { batch: Message, sent_at: Tick }
 
 pub type Scanner {
-  cluster: Cluster,
-  share: Rows,
+  pub readonly cluster: Cluster,
+  pub readonly share: Rows,
   next_chunk: Size = 0,
   unconfirmed: Map<(WorkerId, Int), Unconfirmed> = Map(),  // by home and chunk
+}
+  claim every (home, _), entry in @unconfirmed { is_batch_for(home, entry.batch, @share, @cluster) }
+
+// Whether a message has just the rows of its chunk that belong at this home, and truly says how
+// many the whole chunk has.
+pub spec fn is_batch_for(home: Int, message: Message, share: Rows, cluster: Cluster) -> Bool {
+  message is :batch(number, rows, scanned)
+    and number >= 0
+    and rows.shots == bound_for(home, chunk_of(share.shots, number), cluster)
+    and rows.defense == bound_for(home, chunk_of(share.defense, number), cluster)
+    and scanned.shots == chunk_of(share.shots, number).size
+    and scanned.defense == chunk_of(share.defense, number).size
+}
+
+pub spec fn chunk_of(rows: [Frozen<Row>], number: Int) -> [Frozen<Row>] {
+  rows[chunk_start(rows, number)..chunk_start(rows, number + 1)]
+}
+
+pub spec fn chunk_start(rows: [Frozen<Row>], number: Int) -> Int {
+  min(max(number, 0) * chunk_rows, rows.size)
+}
+
+pub spec fn bound_for(home: Int, rows: [Frozen<Row>], cluster: Cluster) -> [Frozen<Row>] {
+  rows.filter(row => cluster.home_of(row.player) == home)
 }
 
 pub fn Scanner.new(cluster: Cluster, take share: Rows) -> Scanner { Scanner { cluster, share } }
@@ -22,15 +46,14 @@ pub fn Scanner.new(cluster: Cluster, take share: Rows) -> Scanner { Scanner { cl
 // Reads the next chunk. Every home gets a batch, even an empty one, since its estimates depend on
 // how much has been read.
 pub fn Scanner.work(edit self, now: Tick, edit out: Outbox) {
+  claim out.adds_only(old out, letter => is_batch_for(letter.to, letter.message, @share, @cluster))
+
   chunk = @next_chunk
   shots = rows_in_chunk(@share.shots, chunk)
   defense = rows_in_chunk(@share.defense, chunk)
   if shots.is_empty() and defense.is_empty() { return }
 
-  var by_home = List.filled(@cluster.workers, Rows {})
-  for row in shots { by_home[@cluster.home_of(row.player)].shots.push(row) }
-  for row in defense { by_home[@cluster.home_of(row.player)].defense.push(row) }
-
+  by_home = sort_by_home(shots, defense, @cluster)
   scanned = Counts { shots: shots.size, defense: defense.size }
   for home, rows in take by_home {
     batch = Message.batch(chunk, rows, scanned)
@@ -41,7 +64,22 @@ pub fn Scanner.work(edit self, now: Tick, edit out: Outbox) {
   @next_chunk += 1
 }
 
+fn sort_by_home(shots: [Frozen<Row>], defense: [Frozen<Row>], cluster: Cluster) -> List<Rows> {
+  claim result.size == cluster.workers
+  claim every home, rows in result {
+    rows.shots == bound_for(home, shots, cluster)
+      and rows.defense == bound_for(home, defense, cluster)
+  }
+
+  var by_home = List.filled(cluster.workers, Rows {})
+  for row in shots { by_home[cluster.home_of(row.player)].shots.push(row) }
+  for row in defense { by_home[cluster.home_of(row.player)].defense.push(row) }
+  by_home
+}
+
 fn rows_in_chunk(rows: [Frozen<Row>], chunk: Size) -> [Frozen<Row>] {
+  claim result == chunk_of(rows, chunk)
+
   rows[min(chunk * chunk_rows, rows.size)..].first_items(chunk_rows)
 }
 
@@ -50,6 +88,8 @@ pub fn Scanner.on_stored(edit self, home: WorkerId, chunk: Int) {
 }
 
 pub fn Scanner.resend_overdue(edit self, now: Tick, edit out: Outbox) {
+  claim out.adds_only(old out, letter => is_batch_for(letter.to, letter.message, @share, @cluster))
+
   for (home, _), edit entry in @unconfirmed {
     if now - entry.sent_at >= @cluster.round_trip() {
       out.send(home, entry.batch)
