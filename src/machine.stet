@@ -29,7 +29,18 @@ pub fn Machine.suffer(edit self, mishap: Mishap, edit out: Outbox) {
 }
 
 // A machine that's down misses its letters.
-pub fn Machine.step(edit self, letters: [Letter], now: Tick, edit out: Outbox) {
+pub fn Machine.step(
+  edit self,
+  letters: [Letter],
+  now: Tick,
+  edit out: Outbox,
+  posted: ProofOnly<List<Letter>>,
+) {
+  proved require @worker.has_rows_only_from(posted), every letter in letters { posted.has(letter) }
+
+  claim @worker.has_rows_only_from(posted)
+  claim @worker.carries_on(old @worker, out, old out)
+
   if @down_until is some(end) {
     if now < end { return }
     @down_until = none
@@ -37,7 +48,13 @@ pub fn Machine.step(edit self, letters: [Letter], now: Tick, edit out: Outbox) {
     out.note(:restarted)
   }
 
-  for letter in letters { @worker.receive(letter, now, edit out) }
+  for letter in letters {
+    invariant @worker.has_rows_only_from(posted)
+    invariant @worker.carries_on(old @worker, out, old out)
+
+    @worker.receive(letter, now, edit out)
+  }
+
   @worker.tick(now, edit out)
   if now >= @slow_until or now % slowness == 0 { @worker.work(now, edit out) }
 }

@@ -18,7 +18,13 @@ pub type Network {
   rng: random.Rng,
   arrivals: Map<Tick, List<Letter>> = Map(),
   pub readonly traffic: Traffic = Traffic {},
+  // For proofs: every letter that it was ever given.
+  pub readonly posted: ProofOnly<List<Letter>> = proof_only([]),
 }
+  // It never alters a letter, or makes one up.
+  claim every _, letters in @arrivals {
+    every letter in letters { @posted.has(letter) }
+  }
 
 // A repeat can come this many times as late as a letter can, long after its sender has moved on.
 const repeat_lateness = 20
@@ -28,6 +34,9 @@ pub fn Network.new(delay: Delay, unreliability: Unreliability, take rng: random.
 }
 
 pub fn Network.send(edit self, take letter: Letter, now: Tick) {
+  claim @posted == old @posted + [old letter]
+
+  @posted = proof_only(@posted + [letter])
   if letter.from == letter.to {
     @schedule(letter, now + 1)
     return
@@ -47,9 +56,21 @@ pub fn Network.send(edit self, take letter: Letter, now: Tick) {
   @schedule(letter, now + @rng.between(1, @delay))
 }
 
+pub fn Network.send_all(edit self, take letters: List<Letter>, now: Tick) {
+  claim @posted == old @posted + old letters
+
+  for letter in take letters { @send(letter, now) }
+}
+
 fn Network.schedule(edit self, take letter: Letter, at: Tick) {
+  proved require @posted.has(letter)
+
   @arrivals.get_or_insert(at, []).push(letter)
 }
 
 // Removes and returns the letters that arrive at this tick.
-pub fn Network.deliver(edit self, now: Tick) -> List<Letter> { @arrivals.swap_remove(now) else [] }
+pub fn Network.deliver(edit self, now: Tick) -> List<Letter> {
+  claim every letter in result { @posted.has(letter) }
+
+  @arrivals.swap_remove(now) else []
+}

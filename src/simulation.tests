@@ -1,6 +1,8 @@
+import ./joiner { Ticket }
 import ./protocol { Event }
 import ./rectangle { Counts }
 import ./samples
+import ./tables { Row }
 
 data Run { outcome: Outcome, events: List<Event> }
 

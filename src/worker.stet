@@ -4,10 +4,39 @@ import ./grid { WorkerId }
 import ./home { Home }
 import ./joiner { Joiner, Ticket }
 import ./protocol { Cluster, Letter, Outbox, Tick }
+import ./roster
 import ./scanner { Scanner }
 import ./tables { Rows }
 
 pub data Worker { scanner: Scanner, home: Home, joiner: Joiner }
+
+// Whether any rows in this letter are the right ones for this worker to send.
+pub spec fn Worker.may_send(self, letter: Letter) -> Bool {
+  roster.keeps_grant(letter, @home.roster.grants)
+    and (letter.message is not :batch(..)
+      or scanner.is_batch_for(letter.to, letter.message, @scanner.share, @scanner.cluster))
+}
+
+// Whether all the rows that it has taken in came in these letters.
+pub spec fn Worker.has_rows_only_from(self, letters: [Letter]) -> Bool {
+  every ticket, rows in @joiner.assigned {
+    any letter in letters {
+      letter.from == ticket.home
+        and letter.message is :assign(lease, sent)
+        and lease == ticket.lease
+        and sent == rows
+    }
+  }
+}
+
+// Whether it has kept its share and its past leases since `before`, and has sent only what it may.
+pub spec fn Worker.carries_on(self, before: Worker, out: Outbox, out_before: Outbox) -> Bool {
+  @scanner.share == before.scanner.share
+    and @scanner.cluster == before.scanner.cluster
+    and before.home.roster.grants.is_prefix_of(@home.roster.grants)
+    and @home.roster.home == before.home.roster.home
+    and out.adds_only(out_before, letter => @may_send(letter))
+}
 
 pub fn Worker.new(id: WorkerId, cluster: Cluster, take share: Rows) -> Worker {
   Worker {
@@ -24,6 +53,14 @@ pub fn Worker.restart(edit self, now: Tick) {
 }
 
 pub fn Worker.receive(edit self, letter: Letter, now: Tick, edit out: Outbox) {
+  claim @carries_on(old self, out, old out)
+  claim identical(@joiner.assigned, old @joiner.assigned)
+    or (letter.message is :assign(lease, rows)
+      and identical(
+        @joiner.assigned,
+        (old @joiner.assigned).with_entry(Ticket { home: letter.from, lease }, rows),
+      ))
+
   from = letter.from
   @home.heard_from(from, now)
   match letter.message {
@@ -40,12 +77,16 @@ pub fn Worker.receive(edit self, letter: Letter, now: Tick, edit out: Outbox) {
 
 // Follows the clock, which a worker does at every tick.
 pub fn Worker.tick(edit self, now: Tick, edit out: Outbox) {
+  claim @carries_on(old self, out, old out)
+
   @scanner.resend_overdue(now, edit out)
   @home.tick(now, edit out)
 }
 
 // Takes a turn at reading and joining rows. A slow machine gets fewer turns.
 pub fn Worker.work(edit self, now: Tick, edit out: Outbox) {
+  claim @carries_on(old self, out, old out)
+
   @scanner.work(now, edit out)
   pairs = @joiner.work(now, edit out)
   if pairs > 0 { out.note(:joined(pairs)) }
