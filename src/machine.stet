@@ -36,7 +36,8 @@ pub fn Machine.step(
   edit out: Outbox,
   posted: ProofOnly<List<Letter>>,
 ) {
-  proved require @worker.has_rows_only_from(posted), every letter in letters { posted.has(letter) }
+  proved require @worker.has_rows_only_from(posted),
+    every letter in letters { letter.to == @worker.home.roster.home and posted.has(letter) }
 
   claim @worker.has_rows_only_from(posted)
   claim @worker.carries_on(old @worker, out, old out)

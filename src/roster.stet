@@ -12,6 +12,9 @@ pub data Player { rows: Rows, grid: Grid }
 // For proofs: who was given a lease, and the rows that its rectangle spanned at the time.
 pub spec data Grant { worker: WorkerId, rows: Rows }
 
+// For proofs: a batch that was stored.
+pub spec data Batch { scanner: WorkerId, chunk: Int, rows: Rows, scanned: Counts }
+
 pub type Roster {
   pub readonly home: WorkerId,
   pub readonly cluster: Cluster,
@@ -21,7 +24,17 @@ pub type Roster {
   stale: Set<Text> = Set(),                // the players whose grids need revising
   pub readonly next_lease: Size = 0,
   pub readonly grants: ProofOnly<List<Grant>> = proof_only([]),  // by lease number
+  pub readonly stored: ProofOnly<List<Batch>> = proof_only([]),
 }
+  // No batch is stored twice, and each player has just their own rows of those that were.
+  claim every batch in @stored { @batches.has((batch.scanner, batch.chunk)) }
+  claim @stored.all_distinct(batch => (batch.scanner, batch.chunk))
+  claim every name: Text {
+    shots_of(name, @players) == @stored.flat_map(batch => rows_of(name, batch.rows.shots))
+      and defense_of(name, @players) == @stored.flat_map(batch => rows_of(name, batch.rows.defense))
+  }
+  claim @scanned.shots == @stored.sum(batch => batch.scanned.shots)
+  claim @scanned.defense == @stored.sum(batch => batch.scanned.defense)
   // No two leases share a number, and a lease's rectangle spans the same rows for ever.
   claim @grants.size == @next_lease
   claim every _, player in @players { player.agrees_with(@grants) }
@@ -103,10 +116,12 @@ pub fn Roster.store(edit self, scanner: WorkerId, chunk: Int, rows: Rows, scanne
     has_gained(@players, old @players, rows.shots, rows.defense)
       and keeps_grids(@players, old @players, @home, @cluster)
       and @scanned == (old @scanned).plus(scanned)
+      and @stored == old @stored + [Batch { scanner, chunk, rows, scanned }]
   }
 
   if @batches.has((scanner, chunk)) { return }
   @batches.add((scanner, chunk))
+  @stored = proof_only(@stored + [Batch { scanner, chunk, rows, scanned }])
   append_rows(edit @players, edit @stale, rows, @home, @cluster)
   @scanned = @scanned.plus(scanned)
   if @scanned == @cluster.tables { @stale.extend(@players.keys()) }

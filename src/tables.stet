@@ -23,6 +23,9 @@ pub spec fn rows_of(player: Str, rows: [Frozen<Row>]) -> [Frozen<Row>] {
   rows.filter(row => row.player == player)
 }
 
+// How many of the rows look just like this one.
+pub spec fn copies(row: Frozen<Row>, rows: [Frozen<Row>]) -> Int { rows.count(each => each == row) }
+
 // Whether these are just the rows of `all` that lie along the sides of a rectangle.
 pub spec fn Rows.are_spanned_by(self, area: Rectangle, all: Rows) -> Bool {
   area.shots.end <= all.shots.size

@@ -4,7 +4,7 @@ import ./grid { WorkerId }
 import ./home { Home }
 import ./joiner { Joiner, Ticket }
 import ./protocol { Cluster, Letter, Outbox, Tick }
-import ./roster
+import ./roster { Batch }
 import ./scanner { Scanner }
 import ./tables { Rows }
 
@@ -19,14 +19,24 @@ pub spec fn Worker.may_send(self, letter: Letter) -> Bool {
 
 // Whether all the rows that it has taken in came in these letters.
 pub spec fn Worker.has_rows_only_from(self, letters: [Letter]) -> Bool {
-  every ticket, rows in @joiner.assigned {
-    any letter in letters {
-      letter.from == ticket.home
-        and letter.message is :assign(lease, sent)
-        and lease == ticket.lease
-        and sent == rows
+  (every ticket, rows in @joiner.assigned {
+    any letter in letters { assigns(letter, ticket, rows) }
+  })
+    and every batch in @home.roster.stored {
+      any letter in letters { letter.to == @home.roster.home and carries(letter, batch) }
     }
-  }
+}
+
+pub spec fn assigns(letter: Letter, ticket: Ticket, rows: Rows) -> Bool {
+  letter.message is :assign(lease, sent)
+    and letter.from == ticket.home
+    and lease == ticket.lease
+    and sent == rows
+}
+
+pub spec fn carries(letter: Letter, batch: Batch) -> Bool {
+  letter.message is :batch(chunk, rows, scanned)
+    and batch == Batch { scanner: letter.from, chunk, rows, scanned }
 }
 
 // Whether it has kept its share and its past leases since `before`, and has sent only what it may.
@@ -35,6 +45,7 @@ pub spec fn Worker.carries_on(self, before: Worker, out: Outbox, out_before: Out
     and @scanner.cluster == before.scanner.cluster
     and before.home.roster.grants.is_prefix_of(@home.roster.grants)
     and @home.roster.home == before.home.roster.home
+    and @home.roster.cluster == before.home.roster.cluster
     and out.adds_only(out_before, letter => @may_send(letter))
 }
 
@@ -60,6 +71,9 @@ pub fn Worker.receive(edit self, letter: Letter, now: Tick, edit out: Outbox) {
         @joiner.assigned,
         (old @joiner.assigned).with_entry(Ticket { home: letter.from, lease }, rows),
       ))
+  claim every batch in @home.roster.stored {
+    (old @home.roster.stored).has(batch) or carries(letter, batch)
+  }
 
   from = letter.from
   @home.heard_from(from, now)

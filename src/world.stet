@@ -1,20 +1,37 @@
 // All the machines of a cluster, and the network between them. The claims here put the workers'
 // own together, so they hold whatever is lost, repeated or delayed, and whoever crashes.
+part proofs/rows_arrive
+
+import ./counting
 import ./grid { Grid, Lease, WorkerId }
 import ./job
 import ./joiner { Ticket }
 import ./machine { Machine, Mishap }
 import ./network { Network }
 import ./protocol { Cluster, Letter, Outbox, Tick }
-import ./roster { Roster }
-import ./tables { Pair, Row, Rows }
+import ./roster { Batch, Roster, defense_of, shots_of }
+import ./scanner { bound_for, chunk_of, chunk_start }
+import ./tables { Pair, Row, Rows, copies, rows_of }
 import ./worker { Worker }
 
 // An accepted result, and the worker whose disk it came from.
 pub data Part { worker: WorkerId, pairs: List<Pair> }
 
-pub type World { machines: List<Machine>, pub readonly wires: Network }
-  claim every id, each in @machines { each.worker.home.roster.home == id }
+pub type World {
+  machines: List<Machine>,
+  pub readonly wires: Network,
+  cluster: ProofOnly<Cluster>,
+  pub readonly input: ProofOnly<Rows>,
+}
+  // The workers share their settings, and each scans its own stretch of the input.
+  claim @machines.size == @cluster.workers and @cluster.tables == @input.counts()
+  claim every id, each in @machines {
+    each.worker.home.roster.home == id
+      and each.worker.home.roster.cluster == @cluster
+      and each.worker.scanner.cluster == @cluster
+      and each.worker.scanner.share.shots == stretch_of(@input.shots, id, @cluster.workers)
+      and each.worker.scanner.share.defense == stretch_of(@input.defense, id, @cluster.workers)
+  }
   // Each letter has just the rows that it should, and workers get rows from nowhere else.
   claim every letter in @wires.posted {
     @machines.get(letter.from) is some(sender) and sender.worker.may_send(letter)
@@ -24,13 +41,16 @@ pub type World { machines: List<Machine>, pub readonly wires: Network }
 spec fn World.rosters(self) -> [Roster] { @machines.map(each => each.worker.home.roster) }
 
 pub fn World.new(cluster: Cluster, input: Rows, take wires: Network) -> World {
+  require cluster.tables == input.counts()
   proved require wires.posted.is_empty()
+
+  claim result.input == input
 
   machines = List.filled_by(cluster.workers, id => {
     Machine { worker: Worker.new(id, cluster, share(input, id, cluster)) }
   })
 
-  World { machines, wires }
+  World { machines, wires, cluster: proof_only(cluster), input: proof_only(input) }
 }
 
 // Each worker starts with one stretch of each table, as if the files were split into blocks.
@@ -42,7 +62,41 @@ fn stretch(rows: [Frozen<Row>], id: WorkerId, cluster: Cluster) -> List<Frozen<R
   copy rows[rows.size * id / cluster.workers..rows.size * (id + 1) / cluster.workers]
 }
 
-pub fn World.is_finished(self) -> Bool { @machines.all(each => each.is_finished()) }
+spec fn stretch_of(rows: [Frozen<Row>], id: Int, workers: Int) -> [Frozen<Row>] {
+  if 0 <= id < workers {
+    rows[rows.size * id / workers..rows.size * (id + 1) / workers]
+  } else {
+    []
+  }
+}
+
+pub fn World.is_finished(self) -> Bool {
+  claim if result { @is_settled() }
+
+  @machines.all(each => each.is_finished())
+}
+
+// Whether every home has heard that both tables were read, and has revised its grids.
+pub spec fn World.is_settled(self) -> Bool {
+  every home in @rosters() { home.is_settled() }
+}
+
+// Once a home is settled, it has each input row of its own players once, and no other row.
+pub proof fn World.rows_arrive_once(self, home: Int, row: Frozen<Row>) {
+  require 0 <= home < @machines.size, @rosters()[home].is_settled()
+
+  spec players = @rosters()[home].players
+  spec belongs = @cluster.home_of(row.player) == home
+  claim copies(row, shots_of(row.player, players))
+    == if belongs { copies(row, @input.shots) } else { 0 }
+  claim copies(row, defense_of(row.player, players))
+    == if belongs { copies(row, @input.defense) } else { 0 }
+
+  stored = @rosters()[home].stored
+  @batches_are_true(home)
+  batches_add_up(stored, batch => batch.rows.shots, @input.shots, @cluster, home, row)
+  batches_add_up(stored, batch => batch.rows.defense, @input.defense, @cluster, home, row)
+}
 
 // Gives each machine its mishaps, its letters and a step. `watch` sees all that it sends and notes.
 pub fn World.tick<E>(
