@@ -36,7 +36,7 @@ spec fn holders(rectangles: [Rectangle], cell: Cell) -> Int {
   rectangles.count(each => each.has(cell))
 }
 
-spec fn leases_of(leases: [Lease], cell: Cell) -> Int {
+pub spec fn leases_of(leases: [Lease], cell: Cell) -> Int {
   leases.count(lease => lease.rectangle.has(cell))
 }
 

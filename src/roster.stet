@@ -33,6 +33,9 @@ pub type Roster {
     shots_of(name, @players) == @stored.flat_map(batch => rows_of(name, batch.rows.shots))
       and defense_of(name, @players) == @stored.flat_map(batch => rows_of(name, batch.rows.defense))
   }
+  claim every name, player in @players {
+    every row in player.rows.shots + player.rows.defense { row.player == name }
+  }
   claim @scanned.shots == @stored.sum(batch => batch.scanned.shots)
   claim @scanned.defense == @stored.sum(batch => batch.scanned.defense)
   // No two leases share a number, and a lease's rectangle spans the same rows for ever.

@@ -30,6 +30,9 @@ pub fn run<E>(
 ) -> Outcome {
   require cluster.tables == input.counts()
 
+  // Whatever goes wrong, every matching pair of input rows appears exactly once, and no other does.
+  claim if succeeds { world.is_join_of(result.parts, input) }
+
   wires = Network.new(cluster.delay, faults.network, random.new(faults.seed))
   mishaps = faults.mishaps.group_by(mishap => (mishap.at, mishap.worker))
   var whole = World.new(cluster, input, wires), now = 0

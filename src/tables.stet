@@ -16,6 +16,8 @@ pub data Rows { shots: List<Frozen<Row>> = [], defense: List<Frozen<Row>> = [] }
 // A row of the joined table.
 pub data Pair { shot: Frozen<Row>, defense: Frozen<Row> }
 
+pub spec fn Pair.is_match(self) -> Bool { @shot.player == @defense.player }
+
 pub fn Rows.counts(self) -> Counts { Counts { shots: @shots.size, defense: @defense.size } }
 
 // The rows of one player, in their order.
@@ -25,6 +27,14 @@ pub spec fn rows_of(player: Str, rows: [Frozen<Row>]) -> [Frozen<Row>] {
 
 // How many of the rows look just like this one.
 pub spec fn copies(row: Frozen<Row>, rows: [Frozen<Row>]) -> Int { rows.count(each => each == row) }
+
+// How many of the pairs look just like this one.
+pub spec fn times_made(pair: Pair, pairs: [Pair]) -> Int { pairs.count(each => each == pair) }
+
+// The same, of all the pairs that some rows could make.
+pub spec fn Rows.ways_to_make(self, pair: Pair) -> Int {
+  copies(pair.shot, @shots) * copies(pair.defense, @defense)
+}
 
 // Whether these are just the rows of `all` that lie along the sides of a rectangle.
 pub spec fn Rows.are_spanned_by(self, area: Rectangle, all: Rows) -> Bool {

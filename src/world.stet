@@ -1,6 +1,6 @@
 // All the machines of a cluster, and the network between them. The claims here put the workers'
 // own together, so they hold whatever is lost, repeated or delayed, and whoever crashes.
-part proofs/rows_arrive
+part proofs/pairs_add_up, proofs/rows_arrive
 
 import ./counting
 import ./grid { Grid, Lease, WorkerId }
@@ -9,9 +9,10 @@ import ./joiner { Ticket }
 import ./machine { Machine, Mishap }
 import ./network { Network }
 import ./protocol { Cluster, Letter, Outbox, Tick }
-import ./roster { Batch, Roster, defense_of, shots_of }
+import ./rectangle { Cell }
+import ./roster { Batch, Player, Roster, defense_of, shots_of }
 import ./scanner { bound_for, chunk_of, chunk_start }
-import ./tables { Pair, Row, Rows, copies, rows_of }
+import ./tables { Pair, Row, Rows, copies, rows_of, times_made }
 import ./worker { Worker }
 
 // An accepted result, and the worker whose disk it came from.
@@ -81,23 +82,6 @@ pub spec fn World.is_settled(self) -> Bool {
   every home in @rosters() { home.is_settled() }
 }
 
-// Once a home is settled, it has each input row of its own players once, and no other row.
-pub proof fn World.rows_arrive_once(self, home: Int, row: Frozen<Row>) {
-  require 0 <= home < @machines.size, @rosters()[home].is_settled()
-
-  spec players = @rosters()[home].players
-  spec belongs = @cluster.home_of(row.player) == home
-  claim copies(row, shots_of(row.player, players))
-    == if belongs { copies(row, @input.shots) } else { 0 }
-  claim copies(row, defense_of(row.player, players))
-    == if belongs { copies(row, @input.defense) } else { 0 }
-
-  stored = @rosters()[home].stored
-  @batches_are_true(home)
-  batches_add_up(stored, batch => batch.rows.shots, @input.shots, @cluster, home, row)
-  batches_add_up(stored, batch => batch.rows.defense, @input.defense, @cluster, home, row)
-}
-
 // Gives each machine its mishaps, its letters and a step. `watch` sees all that it sends and notes.
 pub fn World.tick<E>(
   edit self,
@@ -141,22 +125,117 @@ pub fn World.grids(self) -> Map<Text, Grid> {
   grids
 }
 
+// How many rows of the joined table look just like this one.
+pub spec fn times_joined(pair: Pair, parts: [Part]) -> Int {
+  parts.sum(part => times_made(pair, part.pairs))
+}
+
+// Whether each shot is paired once with each event of the same player, and with no other. Rows
+// that look alike are still separate, so their pairs are counted.
+pub spec fn is_join_of(parts: [Part], input: Rows) -> Bool {
+  every pair: Pair {
+    times_joined(pair, parts) == if pair.is_match() { input.ways_to_make(pair) } else { 0 }
+  }
+}
+
 // The joined table is the results that the grids accepted. Any others on the disks are ignored.
 pub fn World.collect(edit self) -> List<Part> {
+  proved require @is_settled()
+
+  claim is_join_of(result, @input)
+
   var parts = List<Part>()
   for home in 0..@machines.size {
-    for name in @machines[home].worker.home.roster.players.keys() {
-      @collect_player(home, name, edit parts)
+    invariant identical(@rosters(), (old self).rosters())
+    invariant every pair: Pair {
+      times_joined(pair, parts)
+        == if pair.is_match() and @cluster.home_of(pair.shot.player) < home {
+          @input.ways_to_make(pair)
+        } else {
+          0
+        }
     }
+
+    @collect_home(home, edit parts)
   }
 
   parts
 }
 
+fn World.collect_home(edit self, home: WorkerId, edit parts: List<Part>) {
+  proved require home < @machines.size and @rosters()[home].is_settled()
+
+  claim identical(@rosters(), (old self).rosters())
+  claim every pair: Pair {
+    times_joined(pair, parts)
+      == times_joined(pair, old parts)
+        + if pair.is_match() and @cluster.home_of(pair.shot.player) == home {
+          @input.ways_to_make(pair)
+        } else {
+          0
+        }
+  }
+
+  spec players = @rosters()[home].players
+  names = @machines[home].worker.home.roster.players.keys()
+  for at, name in names {
+    invariant identical(@rosters(), (old self).rosters())
+    invariant every pair: Pair {
+      times_joined(pair, parts)
+        == times_joined(pair, old parts) + names[..at].sum(each => ways_for(each, players, pair))
+    }
+
+    @collect_player(home, name, edit parts)
+  }
+
+  prove every pair: Pair {
+    names.sum(each => ways_for(each, players, pair))
+      == if pair.is_match() and @cluster.home_of(pair.shot.player) == home {
+        @input.ways_to_make(pair)
+      } else {
+        0
+      }
+  } by {
+    @players_add_up(home, pair)
+  }
+}
+
 fn World.collect_player(edit self, home: WorkerId, name: Str, edit parts: List<Part>) {
+  proved require home < @machines.size
+    and @rosters()[home].is_settled()
+    and @rosters()[home].players.has(name)
+
+  spec player = (old self).rosters()[home].players[name]
+  claim identical(@rosters(), (old self).rosters())
+  claim every pair: Pair {
+    times_joined(pair, parts) == times_joined(pair, old parts) + player.rows.ways_to_make(pair)
+  }
+
   ledger = @machines[home].worker.home.roster.players[name].grid
   if not ledger.is_finished() { panic("a home finishes only when all its grids have") }
-  for lease in copy ledger.done { parts.push(@collect_lease(home, name, lease)) }
+  done = copy ledger.done
+  for at, lease in done {
+    invariant identical(@rosters(), (old self).rosters())
+    invariant every pair: Pair {
+      times_joined(pair, parts)
+        == times_joined(pair, old parts) + done[..at].sum(each => ways_in(each, player.rows, pair))
+    }
+
+    part = @collect_lease(home, name, lease)
+    prove every pair: Pair {
+      times_made(pair, part.pairs) == ways_in(lease, player.rows, pair)
+    } by {
+      lease_adds_up(part.pairs, lease, player.rows, pair)
+    }
+
+    parts.push(part)
+  }
+
+  prove every pair: Pair {
+    done.sum(each => ways_in(each, player.rows, pair)) == player.rows.ways_to_make(pair)
+  } by {
+    leases_add_up(done, player.rows, pair)
+  }
 }
 
 fn World.collect_lease(edit self, home: WorkerId, _name: Str, lease: Lease) -> Part {

@@ -2,6 +2,23 @@
 // sizes add up to a table's, they are the whole of that table.
 part of world
 
+// Once a home is settled, it has each input row of its own players once, and no other row.
+proof fn World.rows_arrive_once(self, home: Int, row: Frozen<Row>) {
+  require 0 <= home < @machines.size, @rosters()[home].is_settled()
+
+  spec players = @rosters()[home].players
+  spec belongs = @cluster.home_of(row.player) == home
+  claim copies(row, shots_of(row.player, players))
+    == if belongs { copies(row, @input.shots) } else { 0 }
+  claim copies(row, defense_of(row.player, players))
+    == if belongs { copies(row, @input.defense) } else { 0 }
+
+  stored = @rosters()[home].stored
+  @batches_are_true(home)
+  batches_add_up(stored, batch => batch.rows.shots, @input.shots, @cluster, home, row)
+  batches_add_up(stored, batch => batch.rows.defense, @input.defense, @cluster, home, row)
+}
+
 // The rows of a table that a batch stands for, whichever home they belong at.
 spec fn source(batch: Batch, table: [Frozen<Row>], workers: Int) -> [Frozen<Row>] {
   chunk_of(stretch_of(table, batch.scanner, workers), batch.chunk)

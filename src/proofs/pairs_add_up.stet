@@ -1,0 +1,162 @@
+// Why the collected results are the join. Each result has all the pairs of its rectangle, a
+// finished grid's rectangles cover its player once, and each player is at one home.
+part of world
+
+spec fn shots_in(lease: Lease, rows: Rows, pair: Pair) -> Int {
+  counting.count_between(
+    rows.shots,
+    lease.rectangle.shots.start,
+    lease.rectangle.shots.end,
+    each => each == pair.shot,
+  )
+}
+
+spec fn events_in(lease: Lease, rows: Rows, pair: Pair) -> Int {
+  counting.count_between(
+    rows.defense,
+    lease.rectangle.defense.start,
+    lease.rectangle.defense.end,
+    each => each == pair.defense,
+  )
+}
+
+// The ways to make a pair within a lease's rectangle.
+spec fn ways_in(lease: Lease, rows: Rows, pair: Pair) -> Int {
+  shots_in(lease, rows, pair) * events_in(lease, rows, pair)
+}
+
+// The ways to make it from one player's rows.
+spec fn ways_for(name: Str, players: Map<Text, Player>, pair: Pair) -> Int {
+  if players.get(name) is some(player) { player.rows.ways_to_make(pair) } else { 0 }
+}
+
+proof fn first_shots_add_up(pairs: [Pair], rows: Rows, shots: Int, pair: Pair) {
+  require job.are_pairs_of(pairs, rows), 0 <= shots <= rows.shots.size
+
+  spec width = rows.defense.size
+  claim times_made(pair, pairs[..shots * width])
+    == copies(pair.shot, rows.shots[..shots]) * copies(pair.defense, rows.defense)
+
+  if shots > 0 {
+    first_shots_add_up(pairs, rows, shots - 1, pair)
+    line = pairs[(shots - 1) * width..shots * width]
+    prove every at in 0..width {
+      line[at].shot == rows.shots[shots - 1] and line[at].defense == rows.defense[at]
+    } by {
+      prove ((shots - 1) * width + at) / width == shots - 1
+        and ((shots - 1) * width + at) % width == at
+    }
+
+    one_shot_adds_up(line, rows.shots[shots - 1], rows.defense, pair)
+    prove pairs[..shots * width] == pairs[..(shots - 1) * width] + line
+  }
+}
+
+proof fn one_shot_adds_up(line: [Pair], first: Frozen<Row>, events: [Frozen<Row>], pair: Pair) {
+  require line.size == events.size
+  require every at, each in line { each.shot == first and each.defense == events[at] }
+
+  claim times_made(pair, line) == if first == pair.shot { copies(pair.defense, events) } else { 0 }
+}
+
+proof fn lease_adds_up(pairs: [Pair], lease: Lease, rows: Rows, pair: Pair) {
+  require lease.rectangle.is_within(rows.counts())
+  require job.are_pairs_of(pairs, rows.needed_by(lease.rectangle))
+
+  claim times_made(pair, pairs) == ways_in(lease, rows, pair)
+
+  spanned = rows.needed_by(lease.rectangle)
+  prove spanned.are_spanned_by(lease.rectangle, rows)
+  first_shots_add_up(pairs, spanned, spanned.shots.size, pair)
+}
+
+spec fn cover_once(leases: [Lease], rows: Rows) -> Bool {
+  every shot in 0..rows.shots.size {
+    every defense in 0..rows.defense.size { grid.leases_of(leases, Cell { shot, defense }) == 1 }
+  }
+}
+
+// The rectangles that one shot is in have each event once between them.
+proof fn one_line_adds_up(leases: [Lease], rows: Rows, at: Int, pair: Pair) {
+  require cover_once(leases, rows), 0 <= at < rows.shots.size
+
+  claim leases.sum(lease => if lease.rectangle.shots.start <= at < lease.rectangle.shots.end {
+    events_in(lease, rows, pair)
+  } else {
+    0
+  }) == copies(pair.defense, rows.defense)
+
+  prove every defense in 0..rows.defense.size {
+    grid.leases_of(leases, Cell { shot: at, defense }) == 1
+  }
+
+  counting.layers_add_up(
+    leases,
+    lease => lease.rectangle.defense.start,
+    lease => lease.rectangle.defense.end,
+    lease => Int(lease.rectangle.shots.start <= at < lease.rectangle.shots.end),
+    rows.defense,
+    each => each == pair.defense,
+    1,
+    1,
+  )
+}
+
+proof fn leases_add_up(leases: [Lease], rows: Rows, pair: Pair) {
+  require cover_once(leases, rows)
+
+  claim leases.sum(lease => ways_in(lease, rows, pair)) == rows.ways_to_make(pair)
+
+  events = copies(pair.defense, rows.defense)
+  prove every at in 0..rows.shots.size {
+    leases.sum(lease => if lease.rectangle.shots.start <= at < lease.rectangle.shots.end {
+      events_in(lease, rows, pair)
+    } else {
+      0
+    }) == events
+  } by {
+    one_line_adds_up(leases, rows, at, pair)
+  }
+
+  counting.layers_add_up(
+    leases,
+    lease => lease.rectangle.shots.start,
+    lease => lease.rectangle.shots.end,
+    lease => events_in(lease, rows, pair),
+    rows.shots,
+    each => each == pair.shot,
+    events,
+    events,
+  )
+}
+
+proof fn World.players_add_up(self, home: Int, pair: Pair) {
+  require 0 <= home < @machines.size, @rosters()[home].is_settled()
+
+  spec players = @rosters()[home].players
+  claim players.keys().sum(name => ways_for(name, players, pair))
+    == if pair.is_match() and @cluster.home_of(pair.shot.player) == home {
+      @input.ways_to_make(pair)
+    } else {
+      0
+    }
+
+  @rows_arrive_once(home, pair.shot)
+  @rows_arrive_once(home, pair.defense)
+  one_player_counts(players, pair)
+}
+
+proof fn one_player_counts(players: Map<Text, Player>, pair: Pair) {
+  require every name, player in players {
+    every row in player.rows.shots + player.rows.defense { row.player == name }
+  }
+
+  claim players.keys().sum(name => ways_for(name, players, pair))
+    == if pair.is_match() { ways_for(pair.shot.player, players, pair) } else { 0 }
+
+  prove every name in players.keys() {
+    (name == pair.shot.player and pair.is_match()) or ways_for(name, players, pair) == 0
+  }
+
+  counting.one_term(players.keys(), pair.shot.player, name => ways_for(name, players, pair))
+}
