@@ -11,7 +11,6 @@ import ./season { Season }
 import ./simulation { Faults }
 import ./story
 import ./tables { Rows, Table }
-import ./tally { Tally }
 
 // Joins shots with defensive events on simulated workers, which share the star players' pairs.
 type Command =
@@ -95,9 +94,7 @@ fn join(shots_file: cli.File, defense_file: cli.File, options: Join) {
     mishaps: chaos.schedule(cluster, input, options.crashes, options.slowdowns, options.seed),
   }
 
-  var counted = Tally.new(cluster.workers)
   outcome = simulation.run(cluster, faults, input, (now, outbox) => {
-    counted.watch(outbox)
     if options.trace {
       for line in story.lines(now, outbox) { Console.print(line) }
     }
@@ -108,7 +105,7 @@ fn join(shots_file: cli.File, defense_file: cli.File, options: Join) {
     for part in outcome.parts { tables.write_pairs(part.pairs, add) }
   })
 
-  io.with_stdout(add => add(report.text(cluster, outcome, counted)))
+  io.with_stdout(add => add(report.text(cluster, outcome)))
 }
 
 fn run(command: Command) {

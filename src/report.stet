@@ -6,24 +6,24 @@ import ./tally { Tally }
 
 const players_listed = 10
 
-pub fn text(cluster: Cluster, outcome: Outcome, counted: Tally) -> Text {
+pub fn text(cluster: Cluster, outcome: Outcome) -> Text {
   pairs = outcome.parts.sum(part => part.pairs.size)
   summary = "Joined {cluster.tables.shots.with_commas()} shots and "
     + "{cluster.tables.defense.with_commas()} defensive events into {pairs.with_commas()} pairs, "
     + "in {outcome.ticks.with_commas()} ticks.\n"
   sections = [
     summary,
-    spread_players(cluster, outcome, counted),
-    load(cluster, outcome, counted),
-    copying(cluster, counted),
-    faults(outcome, counted),
+    spread_players(cluster, outcome),
+    load(cluster, outcome),
+    copying(cluster, outcome.counted),
+    faults(outcome),
   ]
 
   sections.join("\n")
 }
 
-fn spread_players(cluster: Cluster, outcome: Outcome, counted: Tally) -> Text {
-  names = counted.players
+fn spread_players(cluster: Cluster, outcome: Outcome) -> Text {
+  names = outcome.counted.players
     .filter_map((name, player) => player.spread_at.map(estimate => (name, estimate)))
     .sorted_by(((name, _)) => -outcome.grids[name].sizes.seen.pairs())
   limit = cluster.limit.with_commas()
@@ -38,7 +38,7 @@ fn spread_players(cluster: Cluster, outcome: Outcome, counted: Tally) -> Text {
   for (name, estimate) in names.first_items(players_listed) {
     ledger = outcome.grids[name]
     seen = ledger.sizes.seen
-    player = counted.players[name]
+    player = outcome.counted.players[name]
     workers = Set.of(ledger.done.map(lease => lease.worker)).size
     figures = [seen.pairs(), estimate, player.reshapes, ledger.done.size, workers, player.rows_lent]
     rows.push(numbers([name, "{seen.shots} x {seen.defense}"], figures))
@@ -53,7 +53,7 @@ fn spread_players(cluster: Cluster, outcome: Outcome, counted: Tally) -> Text {
   section
 }
 
-fn load(cluster: Cluster, outcome: Outcome, counted: Tally) -> Text {
+fn load(cluster: Cluster, outcome: Outcome) -> Text {
   var kept = List.filled(cluster.workers, 0), undivided = List.filled(cluster.workers, 0)
   for part in outcome.parts { kept[part.worker] += part.pairs.size }
   for _, ledger in outcome.grids { undivided[ledger.home] += ledger.sizes.seen.pairs() }
@@ -61,7 +61,7 @@ fn load(cluster: Cluster, outcome: Outcome, counted: Tally) -> Text {
   var rows: List<List<Text>> = [
     ["worker", "pairs kept", "pairs wasted", "rows sent to it", "pairs if not spread"],
   ]
-  for id, worker in counted.loads {
+  for id, worker in outcome.counted.loads {
     wasted = worker.pairs_made - kept[id]
     rows.push(numbers(["{id}"], [kept[id], wasted, worker.rows_sent_to_it, undivided[id]]))
   }
@@ -98,15 +98,15 @@ fn copying(cluster: Cluster, counted: Tally) -> Text {
   section
 }
 
-fn faults(outcome: Outcome, counted: Tally) -> Text {
+fn faults(outcome: Outcome) -> Text {
   "Messages and faults\n" + aligned([
     numbers(["messages sent"], [outcome.traffic.sent]),
     numbers(["messages lost"], [outcome.traffic.lost]),
     numbers(["messages repeated"], [outcome.traffic.repeated]),
-    numbers(["crashes"], [counted.crashes]),
-    numbers(["slowdowns"], [counted.slowdowns]),
-    numbers(["rectangles reassigned"], [counted.reassigned]),
-    numbers(["rectangles divided"], [counted.divided]),
+    numbers(["crashes"], [outcome.counted.crashes]),
+    numbers(["slowdowns"], [outcome.counted.slowdowns]),
+    numbers(["rectangles reassigned"], [outcome.counted.reassigned]),
+    numbers(["rectangles divided"], [outcome.counted.divided]),
   ])
 }
 

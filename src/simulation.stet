@@ -5,6 +5,7 @@ import ./machine { Mishap }
 import ./network { Network, Traffic, Unreliability }
 import ./protocol { Cluster, Outbox, Tick }
 import ./tables { Rows }
+import ./tally { Tally }
 import ./world { Part, World }
 
 // What goes wrong in a run. The same faults and input always give the same run.
@@ -19,6 +20,7 @@ pub data Outcome {
   parts: List<Part>,       // the joined table
   grids: Map<Text, Grid>,  // by player
   traffic: Traffic,
+  counted: Tally,
 }
 
 // `watch` sees all that each worker sends and notes at each tick.
@@ -41,5 +43,11 @@ pub fn run<E>(
     now += 1
   }
 
-  Outcome { ticks: now, parts: whole.collect(), grids: whole.grids(), traffic: whole.wires.traffic }
+  Outcome {
+    ticks: now,
+    parts: whole.collect(),
+    grids: whole.grids(),
+    traffic: whole.wires.traffic,
+    counted: whole.counted,
+  }
 }

@@ -1,5 +1,5 @@
 // Counts the work, copying and trouble in a run, by watching what the workers send and note.
-import ./grid { WorkerId }
+import ./grid { Lease, WorkerId }
 import ./protocol { Event, Letter, Outbox }
 
 // Rows are counted each time that they're sent from one worker to another, even if they're lost.
@@ -11,26 +11,105 @@ pub data PlayerTally {
   rows_lent: Int = 0,  // the rows of every rectangle that left home
 }
 
-pub data Tally {
-  loads: List<Load>,
-  players: Map<Text, PlayerTally> = Map(),
-  rows_to_homes: Int = 0,
-  rows_to_joiners: Int = 0,
-  rows_accepted: Int = 0,  // the rows of the accepted rectangles that left home
-  crashes: Int = 0,
-  slowdowns: Int = 0,
-  reassigned: Int = 0,
-  divided: Int = 0,
+// For proofs: an event, and the worker who noted it.
+pub spec data Note { worker: WorkerId, event: Event }
+
+pub type Tally {
+  pub readonly loads: List<Load>,
+  pub readonly players: Map<Text, PlayerTally> = Map(),
+  pub readonly rows_to_homes: Int = 0,
+  pub readonly rows_to_joiners: Int = 0,
+  pub readonly rows_accepted: Int = 0,  // the rows of the accepted rectangles that left home
+  pub readonly crashes: Int = 0,
+  pub readonly slowdowns: Int = 0,
+  pub readonly reassigned: Int = 0,
+  pub readonly divided: Int = 0,
+  // For proofs: all that it has watched.
+  pub readonly letters: ProofOnly<List<Letter>> = proof_only([]),
+  pub readonly notes: ProofOnly<List<Note>> = proof_only([]),
+}
+  // Each row that went from one worker to another is counted once by kind, and once by receiver.
+  claim @rows_to_homes + @rows_to_joiners == @letters.sum(rows_copied)
+  claim @rows_to_homes
+    == @letters.sum(letter => if letter.message is :batch(..) { rows_copied(letter) } else { 0 })
+  claim every id, load in @loads {
+    load.rows_sent_to_it
+      == @letters.sum(letter => if letter.to == id { rows_copied(letter) } else { 0 })
+  }
+  // Each event is counted once, for the right worker or player.
+  claim every id, load in @loads {
+    load.pairs_made == @notes.sum(note => pairs_joined_by(id, note))
+  }
+  claim every name: Text {
+    (@players.get(name) else PlayerTally {}).follows_from(name, @notes)
+  }
+  claim @rows_accepted == @notes.sum(note => if note.event is :accepted(_, lease) {
+    rows_away(lease, note.worker)
+  } else {
+    0
+  })
+  claim @crashes == @notes.count(note => note.event is :crashed)
+  claim @slowdowns == @notes.count(note => note.event is :slowed)
+  claim @reassigned == @notes.count(note => note.event is :reassigned(..))
+  claim @divided == @notes.count(note => note.event is :divided(..))
+
+pub spec fn rows_copied(letter: Letter) -> Int {
+  if letter.from != letter.to and letter.message is :batch(_, rows, _) | :assign(_, rows) {
+    rows.shots.size + rows.defense.size
+  } else {
+    0
+  }
+}
+
+spec fn pairs_joined_by(worker: Int, note: Note) -> Int {
+  if note.worker == worker and note.event is :joined(pairs) { pairs } else { 0 }
+}
+
+// The rows of a lease's rectangle, if it's away from its home.
+spec fn rows_away(lease: Lease, home: Int) -> Int {
+  area = lease.rectangle
+  if lease.worker == home {
+    0
+  } else {
+    area.shots.end - area.shots.start + area.defense.end - area.defense.start
+  }
+}
+
+spec fn PlayerTally.follows_from(self, name: Str, notes: [Note]) -> Bool {
+  @reshapes == notes.count(note => note.event is :reshaped(player, _, _) and player == name)
+    and @rows_lent
+      == notes.sum(note => if note.event is :lent(player, lease, _) and player == name {
+        rows_away(lease, note.worker)
+      } else {
+        0
+      })
+    and @spread_at == first_spread(name, notes)
+}
+
+// The estimated pairs when one of this player's rectangles first left home.
+spec fn first_spread(name: Str, notes: [Note]) -> Int? {
+  last = try notes.last()
+  if first_spread(name, notes[..notes.size - 1]) is some(pairs) { return pairs }
+  :lent(player, lease, estimate) = last.event else return none
+  if player == name and lease.worker != last.worker {
+    estimate.shots * estimate.defense
+  } else {
+    none
+  }
 }
 
 pub fn Tally.new(workers: Size) -> Tally { Tally { loads: List.filled(workers, Load {}) } }
 
 pub fn Tally.watch(edit self, out: Outbox) {
+  claim @letters == old @letters + out.letters
+  claim @notes == old @notes + out.events.map(event => Note { worker: out.worker, event })
+
   for letter in out.letters { @count_letter(letter) }
   for event in out.events { @count_event(out.worker, event) }
 }
 
 fn Tally.count_letter(edit self, letter: Letter) {
+  @letters = proof_only(@letters + [letter])
   if letter.from == letter.to { return }
   match letter.message {
     :batch(_, rows, _) => {
@@ -46,6 +125,7 @@ fn Tally.count_letter(edit self, letter: Letter) {
 }
 
 fn Tally.count_event(edit self, worker: WorkerId, event: Event) {
+  @notes = proof_only(@notes + [Note { worker, event }])
   match event {
     :reshaped(name, _, _) => @players.get_or_insert(name, PlayerTally {}).reshapes += 1
     :lent(name, lease, estimate) => if lease.worker != worker {

@@ -8,13 +8,12 @@ fn tally_of(mishap: machine.MishapKind?, ticks: Int) -> (Tally, WorkerId) {
   input = samples.rows("a".repeat(12), "a".repeat(6))
   cluster = samples.cluster(2, 36, input)
   helper = 1 - cluster.home_of("a")
-  var faults = Faults {}, counted = Tally.new(2)
+  var faults = Faults {}
   if mishap is some(kind) {
     faults.mishaps.push(Mishap { kind, worker: helper, at: 4, ticks })
   }
 
-  _ = simulation.run(cluster, faults, input, (_, out) => counted.watch(out))
-  (counted, helper)
+  (simulation.run(cluster, faults, input, (_, _) => {}).counted, helper)
 }
 
 test "a calm run copies one share to the home, and one rectangle back" {

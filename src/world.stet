@@ -13,6 +13,7 @@ import ./rectangle { Cell }
 import ./roster { Batch, Player, Roster, defense_of, shots_of }
 import ./scanner { bound_for, chunk_of, chunk_start }
 import ./tables { Pair, Row, Rows, copies, rows_of, times_made }
+import ./tally { Tally }
 import ./worker { Worker }
 
 // An accepted result, and the worker whose disk it came from.
@@ -21,6 +22,7 @@ pub data Part { worker: WorkerId, pairs: List<Pair> }
 pub type World {
   machines: List<Machine>,
   pub readonly wires: Network,
+  pub readonly counted: Tally,
   cluster: ProofOnly<Cluster>,
   pub readonly input: ProofOnly<Rows>,
 }
@@ -38,6 +40,8 @@ pub type World {
     @machines.get(letter.from) is some(sender) and sender.worker.may_send(letter)
   }
   claim every each in @machines { each.worker.has_rows_only_from(@wires.posted) }
+  // The tally has seen just the letters that the network was given.
+  claim @counted.letters == @wires.posted and @counted.loads.size == @machines.size
 
 spec fn World.rosters(self) -> [Roster] { @machines.map(each => each.worker.home.roster) }
 
@@ -51,7 +55,13 @@ pub fn World.new(cluster: Cluster, input: Rows, take wires: Network) -> World {
     Machine { worker: Worker.new(id, cluster, share(input, id, cluster)) }
   })
 
-  World { machines, wires, cluster: proof_only(cluster), input: proof_only(input) }
+  World {
+    machines,
+    wires,
+    counted: Tally.new(cluster.workers),
+    cluster: proof_only(cluster),
+    input: proof_only(input),
+  }
 }
 
 // Each worker starts with one stretch of each table, as if the files were split into blocks.
@@ -100,6 +110,7 @@ pub fn World.tick<E>(
 
     @machines[id].step(letters, now, edit out, @wires.posted)
     watch(now, out)
+    @counted.watch(out)
     @wires.send_all(take out.letters, now)
   }
 }
