@@ -28,6 +28,13 @@ pub type Joiner {
   claim every ticket, pairs in @saved {
     @assigned.get(ticket) is some(rows) and job.are_pairs_of(pairs, rows)
   }
+  // Saved work is never done again.
+  claim every ticket, _ in @saved { not @memory.jobs.has(ticket) }
+
+// The pairs that it has made and still has, whether saved or not.
+pub spec fn Joiner.pairs_held(self) -> Int {
+  @saved.values().sum(pairs => pairs.size) + @memory.jobs.values().sum(each => each.pairs.size)
+}
 
 // Whether a letter is an answer about a lease, which says "finished" only of a result that's saved.
 pub spec fn Joiner.is_true_answer(self, letter: Letter) -> Bool {
@@ -75,6 +82,7 @@ pub fn Joiner.on_cancel(edit self, ticket: Ticket) { _ = @memory.jobs.swap_remov
 pub fn Joiner.work(edit self, now: Tick, edit out: Outbox) -> Int {
   claim out.adds_only(old out, letter => @is_true_answer(letter))
   claim every ticket, _ in old @saved { @saved.has(ticket) }
+  claim result == @pairs_held() - (old self).pairs_held() and 0 <= result <= @cluster.speed
 
   if @memory.last_turn is some(last) { @memory.ticks_per_turn = now - last }
   @memory.last_turn = now

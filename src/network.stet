@@ -25,6 +25,9 @@ pub type Network {
   claim every _, letters in @arrivals {
     every letter in letters { @posted.has(letter) }
   }
+  claim @traffic.sent == @posted.count(letter => letter.from != letter.to)
+
+spec fn Network.in_flight(self) -> Int { @arrivals.values().sum(letters => letters.size) }
 
 // A repeat can come this many times as late as a letter can, long after its sender has moved on.
 const repeat_lateness = 20
@@ -35,6 +38,10 @@ pub fn Network.new(delay: Delay, unreliability: Unreliability, take rng: random.
 
 pub fn Network.send(edit self, take letter: Letter, now: Tick) {
   claim @posted == old @posted + [old letter]
+
+  // A letter is counted as lost if it won't arrive, and as repeated if it will arrive twice.
+  claim @traffic.lost - old @traffic.lost == Int(@in_flight() == (old self).in_flight())
+  claim @traffic.repeated - old @traffic.repeated == Int(@in_flight() == (old self).in_flight() + 2)
 
   @posted = proof_only(@posted + [letter])
   if letter.from == letter.to {

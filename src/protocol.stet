@@ -75,3 +75,7 @@ pub spec fn Outbox.adds_only(self, before: Outbox, is_allowed: fn(Letter) -> Boo
       @letters[at].from == @worker and is_allowed(@letters[at])
     }
 }
+
+pub spec fn Outbox.pairs_noted(self) -> Int {
+  @events.sum(event => if event is :joined(pairs) { pairs } else { 0 })
+}

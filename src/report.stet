@@ -14,7 +14,7 @@ pub fn text(cluster: Cluster, outcome: Outcome) -> Text {
   sections = [
     summary,
     spread_players(cluster, outcome),
-    load(cluster, outcome),
+    load(outcome),
     copying(cluster, outcome.counted),
     faults(outcome),
   ]
@@ -53,19 +53,55 @@ fn spread_players(cluster: Cluster, outcome: Outcome) -> Text {
   section
 }
 
-fn load(cluster: Cluster, outcome: Outcome) -> Text {
-  var kept = List.filled(cluster.workers, 0), undivided = List.filled(cluster.workers, 0)
-  for part in outcome.parts { kept[part.worker] += part.pairs.size }
-  for _, ledger in outcome.grids { undivided[ledger.home] += ledger.sizes.seen.pairs() }
+// One worker's line of the report.
+data Work { kept: Int, wasted: Int, rows_sent_to_it: Int, if_not_spread: Int }
 
+fn work_by_worker(outcome: Outcome) -> List<Work> {
+  claim result.size == outcome.counted.loads.size
+  claim every id, work in result {
+    work.kept == outcome.parts.sum(part => if part.worker == id { part.pairs.size } else { 0 })
+      and work.kept + work.wasted == outcome.counted.loads[id].pairs_made
+      and work.rows_sent_to_it == outcome.counted.loads[id].rows_sent_to_it
+      and work.if_not_spread == outcome.grids.values().sum(ledger => if ledger.home == id {
+        ledger.sizes.seen.shots * ledger.sizes.seen.defense
+      } else {
+        0
+      })
+  }
+
+  // Each row of the joined table is credited to one worker.
+  claim result.sum(work => work.kept) == outcome.parts.sum(part => part.pairs.size)
+
+  var lines = outcome.counted.loads.map(worker => Work {
+    kept: 0,
+    wasted: worker.pairs_made,
+    rows_sent_to_it: worker.rows_sent_to_it,
+    if_not_spread: 0,
+  })
+
+  for part in outcome.parts {
+    lines[part.worker].kept += part.pairs.size
+    lines[part.worker].wasted -= part.pairs.size
+  }
+
+  for _, ledger in outcome.grids {
+    lines[ledger.home].if_not_spread += ledger.sizes.seen.pairs()
+  }
+
+  lines
+}
+
+fn load(outcome: Outcome) -> Text {
+  workers = work_by_worker(outcome)
   var rows: List<List<Text>> = [
     ["worker", "pairs kept", "pairs wasted", "rows sent to it", "pairs if not spread"],
   ]
-  for id, worker in outcome.counted.loads {
-    wasted = worker.pairs_made - kept[id]
-    rows.push(numbers(["{id}"], [kept[id], wasted, worker.rows_sent_to_it, undivided[id]]))
+  for id, work in workers {
+    rows.push(numbers(["{id}"], [work.kept, work.wasted, work.rows_sent_to_it, work.if_not_spread]))
   }
 
+  kept = workers.map(work => work.kept)
+  undivided = workers.map(work => work.if_not_spread)
   var section = "Load\n" + aligned(rows)
   if kept.sum() > 0 {
     section += "The busiest worker made {busiest_share(kept)} of the table. "

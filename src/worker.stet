@@ -101,6 +101,10 @@ pub fn Worker.tick(edit self, now: Tick, edit out: Outbox) {
 pub fn Worker.work(edit self, now: Tick, edit out: Outbox) {
   claim @carries_on(old self, out, old out)
 
+  // It notes just the pairs that it made.
+  claim out.pairs_noted() - (old out).pairs_noted()
+    == @joiner.pairs_held() - (old @joiner).pairs_held()
+
   @scanner.work(now, edit out)
   pairs = @joiner.work(now, edit out)
   if pairs > 0 { out.note(:joined(pairs)) }
