@@ -1,6 +1,9 @@
 // Small tables and clusters for the other tests.
 import ./grid { Limit }
+import ./machine { Mishap, MishapKind }
+import ./network { Unreliability }
 import ./protocol { Cluster, WorkerCount }
+import ./simulation { Faults }
 import ./tables { Row, Rows }
 
 // A row for each letter of `players`. Its one cell is its position, so no two rows are alike.
@@ -20,4 +23,47 @@ pub fn rows(shots: Str, defense: Str) -> Rows {
 // Its workers join two pairs in a turn, and a round trip takes three ticks.
 pub fn cluster(workers: WorkerCount, limit: Limit, input: Rows) -> Cluster {
   Cluster { workers, limit, speed: 2, delay: 1, tables: input.counts() }
+}
+
+// Generated tables are made of streaks, so that early estimates are often far off.
+type Name = a | b | c
+type StreakLength = Int where 1 <= it <= 14
+type Streaks = List<(Name, StreakLength)> where it.size <= 5
+
+pub type Setup { workers: Int, limit: Int, speed: u32, delay: u16, loss: Int, repeats: Int }
+  where 1 <= workers <= 6,
+    1 <= limit <= 200,
+    1 <= speed <= 20,
+    1 <= delay <= 4,
+    0 <= loss <= 50,
+    0 <= repeats <= 100
+
+pub fn Setup.cluster(self, input: Rows) -> Cluster {
+  Cluster { workers: @workers, limit: @limit, speed: @speed, delay: @delay, tables: input.counts() }
+}
+
+type Trouble { kind: MishapKind, worker: u8, at: Int, ticks: Int }
+  where 0 <= at <= 60, 0 <= ticks <= 100
+
+type Troubles = List<Trouble> where it.size <= 8
+
+// All that a test needs for one generated run.
+pub type Trial { shots: Streaks, defense: Streaks, pub setup: Setup, troubles: Troubles, seed: Int }
+
+pub fn Trial.input(self) -> Rows { rows(letters(@shots), letters(@defense)) }
+
+fn letters(streaks: Streaks) -> Text {
+  streaks.map(((name, length)) => name.name.repeat(length)).join("")
+}
+
+pub fn Trial.faults(self) -> Faults {
+  mishaps = @troubles.map(each => {
+    Mishap { kind: each.kind, worker: each.worker % @setup.workers, at: each.at, ticks: each.ticks }
+  })
+
+  Faults {
+    seed: @seed,
+    network: Unreliability { loss: @setup.loss, repeats: @setup.repeats },
+    mishaps,
+  }
 }

@@ -133,7 +133,7 @@ test "a slow worker's rectangles are divided, so that the join doesn't wait for 
   expect result.outcome.ticks < 200  // One rectangle would take the slow worker 600.
 }
 
-test "nothing is divided or reassigned when nothing goes wrong" (setup: Setup, seed: Int) {
+test "nothing is divided or reassigned when nothing goes wrong" (setup: samples.Setup, seed: Int) {
   input = two_stars()
   result = checked_run(setup.cluster(input), Faults { seed }, input)
   expect not result.events.any(event => event is :divided(..) | :reassigned(..))
@@ -147,51 +147,8 @@ test "the join ends though every worker is slow" {
   _ = checked_run(samples.cluster(workers, 100, input), Faults { mishaps }, input)
 }
 
-// Generated tables are made of streaks, so that early estimates are often far off.
-type Name = a | b | c
-type StreakLength = Int where 1 <= it <= 14
-type Streaks = List<(Name, StreakLength)> where it.size <= 5
-
-type Setup { workers: Int, limit: Int, speed: u32, delay: u16, loss: Int, repeats: Int }
-  where 1 <= workers <= 6,
-    1 <= limit <= 200,
-    1 <= speed <= 20,
-    1 <= delay <= 4,
-    0 <= loss <= 50,
-    0 <= repeats <= 100
-
-fn Setup.cluster(self, input: Rows) -> Cluster {
-  Cluster { workers: @workers, limit: @limit, speed: @speed, delay: @delay, tables: input.counts() }
-}
-
-type Trouble { kind: machine.MishapKind, worker: u8, at: Int, ticks: Int }
-  where 0 <= at <= 60, 0 <= ticks <= 100
-
-type Troubles = List<Trouble> where it.size <= 8
-
-fn letters(streaks: Streaks) -> Text {
-  streaks.map(((name, length)) => name.name.repeat(length)).join("")
-}
-
-test "any run agrees with nested loops" (
-  shots: Streaks,
-  defense: Streaks,
-  setup: Setup,
-  troubles: Troubles,
-  seed: Int,
-) {
+test "any run agrees with nested loops" (trial: samples.Trial) {
   set_time_limit(120s)
-  input = samples.rows(letters(shots), letters(defense))
-
-  mishaps = troubles.map(each => {
-    Mishap { kind: each.kind, worker: each.worker % setup.workers, at: each.at, ticks: each.ticks }
-  })
-
-  faults = Faults {
-    seed,
-    network: Unreliability { loss: setup.loss, repeats: setup.repeats },
-    mishaps,
-  }
-
-  _ = checked_run(setup.cluster(input), faults, input)
+  input = trial.input()
+  _ = checked_run(trial.setup.cluster(input), trial.faults(), input)
 }
