@@ -107,3 +107,39 @@ test "a lagging rectangle is cut across its longer side, and shared by the other
   home.on_finished(slow.lease, edit out)
   expect home.roster.players["a"].grid.done.size == 1
 }
+
+test "a canceled lease's worker is told, whether it was silent or slow" {
+  var home = home_with(samples.rows("aaaaaa", "aa"), 6), out = Outbox { worker: 0 }
+  _ = home.step(0)
+  home.on_finished(0, edit out)
+  if each(true, false) { home.on_working(1, 1, 1000, 1, edit out) } else { out = home.step(15) }
+  expect out.letters.filter(letter => letter.to == 1).map(letter => letter.message) == [:cancel(1)]
+}
+
+// Otherwise a job that outlasts the patience could be started again for ever.
+test "each silence earns a worker one more round trip" {
+  var home = home_with(samples.rows("a", "a"), 4), waits = List<Tick>(), lent_at = 0
+  _ = home.step(0)
+  for now in 1..=78 {
+    if not assignments(home.step(now)).is_empty() {
+      waits.push(now - lent_at)
+      lent_at = now
+    }
+  }
+
+  expect waits == [15, 18, 21, 24]
+}
+
+test "silence is counted from when a worker began to owe a result" {
+  var home = home_with(samples.rows("aaaaaa", "aa"), 6)
+  expect assignments(home.step(300)).size == 2
+  for now in 301..315 { expect assignments(home.step(now)).is_empty() }
+  expect not assignments(home.step(315)).is_empty()
+}
+
+test "a lagging rectangle isn't divided when nobody could help" {
+  var home = home_with(samples.rows("aaaaaaaaaaaa", "aaa"), 9), out = Outbox { worker: 0 }
+  for loan in assignments(home.step(0)) { home.on_working(loan.to, loan.lease, 1000, 1, edit out) }
+  expect out.events.map(event => if event is :divided(_, lease) { lease.worker } else { -1 })
+    == [0, 1]
+}

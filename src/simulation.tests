@@ -92,6 +92,13 @@ test "a network that loses nearly everything only delays the join" {
   expect result.events.any(event => event is :reassigned(..))
 }
 
+test "at the highest loss, a job that outlasts a home's first patience still ends" {
+  set_time_limit(120s)
+  input = samples.rows("a".repeat(20), "a".repeat(10))
+  faults = Faults { seed: each(0..3), network: Unreliability { loss: 99 } }
+  _ = checked_run(samples.cluster(each(2, 3), 100, input), faults, input)
+}
+
 fn two_stars() -> Rows { samples.rows("aaab".repeat(4) + "bbbbc", "cab".repeat(4)) }
 
 test "any worker may crash at any tick, briefly or for long" {
