@@ -247,6 +247,16 @@ fn Home.least_loaded(self, now: Tick) -> WorkerId? {
 fn Home.lend(edit self, player: Str, worker: WorkerId, now: Tick, edit out: Outbox) -> Bool {
   claim @keeps_grants(old self, out, old out)
 
+  // Each new lease is sent once and noted once, with the estimate that it was made on.
+  claim out.letters.size == (old out.letters).size + Int(result)
+  claim if result {
+    ledger = @roster.players[player].grid
+    lease = ledger.running[old @roster.next_lease]
+    out.events == old out.events + [:lent(player, lease, ledger.sizes.estimate)]
+  } else {
+    out.events == old out.events
+  }
+
   lease = @roster.lend(player, worker) else return false
   @open_loan(player, lease, now)
   @send_rows(lease.number, now, edit out)

@@ -19,7 +19,10 @@ test "an early lead looks heavy, until the true sizes show who the star is" {
   expect out.events == [:reshaped("a", Counts { shots: 6, defense: 4 }, 3)]
   expect not roster.is_settled()
 
-  _ = roster.receive(1, "bbbb", "bb")
+  expect roster.receive(1, "bbbb", "bb").events == [
+    :reshaped("b", Counts { shots: 5, defense: 2 }, 2),
+    :reshaped("a", Counts { shots: 3, defense: 2 }, 1),
+  ]
   expect roster.players["b"].grid.is_heavy() and not roster.players["a"].grid.is_heavy()
   expect roster.players["a"].grid.waiting.size == 1
   expect roster.is_settled()
@@ -31,4 +34,10 @@ test "a repeated batch adds no rows" {
   _ = roster.receive(1, "aaab", "aa")
   expect roster.players["a"].rows.counts() == Counts { shots: 3, defense: 2 }
   expect not roster.is_settled()
+}
+
+test "a player who never looks heavy isn't said to be reshaped" {
+  var roster = new_roster(100)
+  expect roster.receive(0, "aaabbbbb", "aaaa").events.is_empty()
+  expect roster.players["b"].grid.waiting.is_empty()
 }
