@@ -1,4 +1,5 @@
 // These tests run the real main on a simulated machine.
+import csv
 import server/scenarios { CommandResult, read_file, run_command, write_file }
 
 const shots_csv = "player,zone\nAda,rim\nBo,paint\nAda,corner\nAda,rim\nCy,rim\n"
@@ -51,6 +52,54 @@ test "join writes each matching pair once, even of rows that look alike" with sc
       "Ada,rim,steal", "Bo,paint,steal",
     ]
   })
+}
+
+// Names and cells that a reader or a writer might trim, fold, skip, split or take for a formula.
+table Odd  | text: Str {
+  plain    | "a"
+  capital  | "A"
+  padded   | " a "
+  blank    | ""
+  comma    | "a,b"
+  quote    | "a\"b"
+  newline  | "a\r\nb"
+  formula  | "=1"
+  accented | "é"
+}
+
+type OddRows = List<(Odd, Odd)> where it.size <= 12
+
+fn quoted(cell: Odd) -> Text { "\"" + cell.text.replace("\"", "\"\"") + "\"" }
+
+fn check_odd_join(shots: [(Odd, Odd)], defense: [(Odd, Odd)]) {
+  var expected = List<List<Text>>()
+  for (shooter, zone) in shots {
+    for (defender, action) in defense {
+      if shooter == defender { expected.push([shooter.text, zone.text, action.text]) }
+    }
+  }
+
+  with_tool(() => {
+    shot_lines = shots.map(((name, zone)) => "{quoted(name)},{quoted(zone)}\n")
+    defense_lines = defense.map(((name, action)) => "{quoted(action)},{quoted(name)}\n")
+    write_file("shots", "player,zone\n" + shot_lines.join(""))
+    write_file("defense", "action,player\n" + defense_lines.join(""))
+    expect run_command("join shots defense -o out --workers 3 --limit 2").exit_code == 0
+
+    joined = read_file("out") else panic("the file is missing")
+    var reader = csv.named_reader(joined, ','), found = List<List<Text>>()
+    while reader.next() { found.push(reader.row) }
+    expect found.sorted() == expected.sorted()
+  })
+}
+
+test "players match byte for byte, and every cell comes through unchanged" with scenarios {
+  rows = Odd.all.map(odd => (odd, odd))
+  check_odd_join(rows, rows)
+}
+
+test "any two files agree with nested loops" (shots: OddRows, defense: OddRows) with scenarios {
+  check_odd_join(shots, defense)
 }
 
 test "join says what's wrong with its input, and writes nothing" with scenarios {
@@ -121,6 +170,42 @@ test "the report of a run that's small enough to work out by hand" with scenario
       rectangles divided     0
 
       """
+  })
+}
+
+// The number at the end of the report's line that starts with `label`.
+fn figure(printed: Str, label: Str) -> Int {
+  line = printed.lines().first_where(each => each.starts_with(label)) else panic("no such line")
+  line[label.size..].trim().replace(",", "").to_int() else panic("not a number")
+}
+
+test "each option causes its own kind of trouble, and no other" with scenarios {
+  (options, expected) = each(
+    ("--loss 50 --repeats 0 --crashes 0 --slowdowns 0", (true, false, 0, 0)),
+    ("--loss 0 --repeats 50 --crashes 0 --slowdowns 0", (false, true, 0, 0)),
+    ("--loss 0 --repeats 0 --crashes 3 --slowdowns 1", (false, false, 3, 1)),
+  )
+  with_tool(() => {
+    write_one_star()
+    printed = run_command("join shots defense -o out {options}").stdout
+    has_losses = figure(printed, "messages lost") > 0
+    has_repeats = figure(printed, "messages repeated") > 0
+    expect (has_losses, has_repeats, figure(printed, "crashes"), figure(printed, "slowdowns"))
+      == expected
+  })
+}
+
+test "--speed and --delay set how long a run takes" with scenarios {
+  with_tool(() => {
+    write_one_star()
+    command = "join shots defense -o out --loss 0 --repeats 0 --crashes 0 --slowdowns 0"
+
+    // One worker takes 3 ticks to gather the rows, 72 / 4 to join them, and 1 to accept the result.
+    expect run_command("{command} --workers 1 --speed 4").stdout
+      .lines()[0]
+      .ends_with("in 22 ticks.")
+    expect run_command("{command} --delay 50").stdout.lines()[0]
+      != run_command("{command} --delay 1").stdout.lines()[0]
   })
 }
 
