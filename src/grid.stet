@@ -69,7 +69,7 @@ pub spec fn Grid.is_blank(self, home: WorkerId, limit: Limit) -> Bool {
 }
 
 pub fn Grid.new(home: WorkerId, limit: Limit, tables: Counts) -> Grid {
-  claim result.is_blank(home, limit)
+  claim result.is_blank(home, limit) and result.waiting.size <= 1
 
   var waiting = List<Rectangle>()
   if rectangle.covering(tables) is some(whole) { waiting.push(whole) }
@@ -199,6 +199,15 @@ pub fn Grid.lend(edit self, number: Int, worker: WorkerId) -> Lease? {
   claim @running.get(number) == result
   claim if result is some(lease) { lease.worker == worker and lease.number == number }
 
+  // Lending cuts nothing.
+  claim if result is some(lease) {
+    any at, piece in old @waiting {
+      piece == lease.rectangle and @waiting == (old @waiting).without(at)
+    }
+  } else {
+    identical(self, old self)
+  }
+
   if worker != @home and not @is_heavy() { return none }
   at = try @waiting.find_last_where(each => each.is_within(@sizes.seen))
   lease = Lease { number, worker, rectangle: @waiting.remove(at) }
@@ -209,6 +218,7 @@ pub fn Grid.lend(edit self, number: Int, worker: WorkerId) -> Lease? {
 // Accepts a lease's result. Returns none if it was already accepted, or was taken back.
 pub fn Grid.accept(edit self, number: Int) -> Lease? {
   claim result == (old @running).get(number) and not @running.has(number)
+  claim @waiting == old @waiting
   claim @done == if result is some(lease) { old @done + [lease] } else { old @done }
 
   lease = try @running.swap_remove(number)
