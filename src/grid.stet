@@ -129,10 +129,6 @@ fn merge_neighbors(rectangles: [Rectangle], ceiling: Counts) -> List<Rectangle> 
 
     var whole = next.clipped(ceiling) else continue
     while wholes.last() is some(last) and last.merged(whole) is some(larger) {
-      invariant every each in rectangles[..at + 1] {
-        is_kept_whole(each, ceiling, wholes + [whole])
-      }
-
       invariant every cell: Cell {
         holders(wholes, cell) + Int(whole.has(cell))
           == if ceiling.has(cell) { holders(rectangles[..at + 1], cell) } else { 0 }

@@ -158,8 +158,6 @@ fn Home.reassign_from_silent(edit self, now: Tick, edit out: Outbox) {
     @memory.peers[worker].times_silent += 1
     @avoid(worker, now)
     for loan in @memory.loans.values().filter(each => each.lease.worker == worker) {
-      invariant @keeps_grants(old self, out, old out)
-
       @roster.take_back(loan.player, loan.lease.number)
       @cancel(loan, edit out)
       out.note(:reassigned(loan.player, loan.lease))
@@ -206,8 +204,6 @@ fn Home.lend_light(edit self, now: Tick, edit out: Outbox) {
   claim @keeps_grants(old self, out, old out)
 
   while @has_room(@id) and @memory.light.pop_front() is some(player) {
-    invariant @keeps_grants(old self, out, old out)
-
     if not @is_heavy(player) and @lend(player, @id, now, edit out) { @enqueue(player) }
   }
 }
@@ -216,8 +212,6 @@ fn Home.lend_heavy(edit self, now: Tick, edit out: Outbox) {
   claim @keeps_grants(old self, out, old out)
 
   while not @memory.heavy.is_empty() and @least_loaded(now) is some(worker) {
-    invariant @keeps_grants(old self, out, old out)
-
     player = @memory.heavy.pop_front() else panic("the queue isn't empty")
     if @is_heavy(player) and @lend(player, worker, now, edit out) { @enqueue(player) }
   }

@@ -173,18 +173,21 @@ pub fn World.collect(edit self) -> List<Part> {
   parts
 }
 
+// How many times the results that one home accepted should have this pair.
+spec fn World.times_owed(self, home: Int, pair: Pair) -> Int {
+  if pair.is_match() and @cluster.home_of(pair.shot.player) == home {
+    @input.ways_to_make(pair)
+  } else {
+    0
+  }
+}
+
 fn World.collect_home(edit self, home: WorkerId, edit parts: List<Part>) {
   proved require home < @machines.size and @rosters()[home].is_settled()
 
   claim identical(@rosters(), (old self).rosters())
   claim every pair: Pair {
-    times_joined(pair, parts)
-      == times_joined(pair, old parts)
-        + if pair.is_match() and @cluster.home_of(pair.shot.player) == home {
-          @input.ways_to_make(pair)
-        } else {
-          0
-        }
+    times_joined(pair, parts) == times_joined(pair, old parts) + @times_owed(home, pair)
   }
 
   spec players = @rosters()[home].players
@@ -200,12 +203,7 @@ fn World.collect_home(edit self, home: WorkerId, edit parts: List<Part>) {
   }
 
   prove every pair: Pair {
-    names.sum(each => ways_for(each, players, pair))
-      == if pair.is_match() and @cluster.home_of(pair.shot.player) == home {
-        @input.ways_to_make(pair)
-      } else {
-        0
-      }
+    names.sum(each => ways_for(each, players, pair)) == @times_owed(home, pair)
   } by {
     @players_add_up(home, pair)
   }

@@ -42,21 +42,8 @@ proof fn first_shots_add_up(pairs: [Pair], rows: Rows, shots: Int, pair: Pair) {
     line = pairs[(shots - 1) * width..shots * width]
     prove every at in 0..width {
       line[at].shot == rows.shots[shots - 1] and line[at].defense == rows.defense[at]
-    } by {
-      prove ((shots - 1) * width + at) / width == shots - 1
-        and ((shots - 1) * width + at) % width == at
     }
-
-    one_shot_adds_up(line, rows.shots[shots - 1], rows.defense, pair)
-    prove pairs[..shots * width] == pairs[..(shots - 1) * width] + line
   }
-}
-
-proof fn one_shot_adds_up(line: [Pair], first: Frozen<Row>, events: [Frozen<Row>], pair: Pair) {
-  require line.size == events.size
-  require every at, each in line { each.shot == first and each.defense == events[at] }
-
-  claim times_made(pair, line) == if first == pair.shot { copies(pair.defense, events) } else { 0 }
 }
 
 proof fn lease_adds_up(pairs: [Pair], lease: Lease, rows: Rows, pair: Pair) {
@@ -66,7 +53,6 @@ proof fn lease_adds_up(pairs: [Pair], lease: Lease, rows: Rows, pair: Pair) {
   claim times_made(pair, pairs) == ways_in(lease, rows, pair)
 
   spanned = rows.needed_by(lease.rectangle)
-  prove spanned.are_spanned_by(lease.rectangle, rows)
   first_shots_add_up(pairs, spanned, spanned.shots.size, pair)
 }
 
@@ -134,12 +120,7 @@ proof fn World.players_add_up(self, home: Int, pair: Pair) {
   require 0 <= home < @machines.size, @rosters()[home].is_settled()
 
   spec players = @rosters()[home].players
-  claim players.keys().sum(name => ways_for(name, players, pair))
-    == if pair.is_match() and @cluster.home_of(pair.shot.player) == home {
-      @input.ways_to_make(pair)
-    } else {
-      0
-    }
+  claim players.keys().sum(name => ways_for(name, players, pair)) == @times_owed(home, pair)
 
   @rows_arrive_once(home, pair.shot)
   @rows_arrive_once(home, pair.defense)
@@ -153,10 +134,6 @@ proof fn one_player_counts(players: Map<Text, Player>, pair: Pair) {
 
   claim players.keys().sum(name => ways_for(name, players, pair))
     == if pair.is_match() { ways_for(pair.shot.player, players, pair) } else { 0 }
-
-  prove every name in players.keys() {
-    (name == pair.shot.player and pair.is_match()) or ways_for(name, players, pair) == 0
-  }
 
   counting.one_term(players.keys(), pair.shot.player, name => ways_for(name, players, pair))
 }

@@ -15,6 +15,14 @@ proof fn World.rows_arrive_once(self, home: Int, row: Frozen<Row>) {
 
   stored = @rosters()[home].stored
   @batches_are_true(home)
+
+  // A home is settled when the chunks that it has stored are as large as the tables.
+  prove stored.sum(batch => batch.scanned.shots) == @input.shots.size
+  prove stored.sum(batch => batch.scanned.defense) == @input.defense.size
+  prove stored.sum(batch => source(batch, @input.shots, @cluster.workers).size) == @input.shots.size
+  prove stored.sum(batch => source(batch, @input.defense, @cluster.workers).size)
+    == @input.defense.size
+
   batches_add_up(stored, batch => batch.rows.shots, @input.shots, @cluster, home, row)
   batches_add_up(stored, batch => batch.rows.defense, @input.defense, @cluster, home, row)
 }
@@ -62,11 +70,6 @@ proof fn chunks_are_apart(a: Batch, b: Batch, at: Int, table: [Frozen<Row>], wor
 
   stretches_are_in_order(a.scanner + 1, b.scanner, table.size, workers)
   stretches_are_in_order(b.scanner + 1, a.scanner, table.size, workers)
-  stretches_are_in_order(a.scanner, a.scanner + 1, table.size, workers)
-  stretches_are_in_order(b.scanner, b.scanner + 1, table.size, workers)
-  prove table.size * a.scanner / workers <= at < table.size * (a.scanner + 1) / workers
-  prove table.size * b.scanner / workers <= at < table.size * (b.scanner + 1) / workers
-  prove a.scanner == b.scanner
 }
 
 proof fn stretches_are_in_order(first: Int, second: Int, size: Int, workers: Int) {
@@ -93,14 +96,6 @@ proof fn no_row_is_in_two_chunks(batches: [Batch], at: Int, table: [Frozen<Row>]
   }
 }
 
-proof fn source_is_in_place(batch: Batch, table: [Frozen<Row>], workers: Int) {
-  require batch.scanner < workers, batch.chunk >= 0
-
-  spec start = position(batch.scanner, batch.chunk, table, workers)
-  spec end = position(batch.scanner, batch.chunk + 1, table, workers)
-  claim 0 <= start <= end <= table.size and source(batch, table, workers) == table[start..end]
-}
-
 proof fn chunks_hold_no_more(
   batches: [Batch],
   table: [Frozen<Row>],
@@ -111,19 +106,6 @@ proof fn chunks_hold_no_more(
 
   claim batches.sum(batch => source(batch, table, workers).count(is_counted))
     <= table.count(is_counted)
-
-  prove every batch in batches {
-    position(batch.scanner, batch.chunk, table, workers)
-        <= position(batch.scanner, batch.chunk + 1, table, workers)
-      and source(batch, table, workers).count(is_counted) == counting.count_between(
-        table,
-        position(batch.scanner, batch.chunk, table, workers),
-        position(batch.scanner, batch.chunk + 1, table, workers),
-        is_counted,
-      )
-  } by {
-    source_is_in_place(batch, table, workers)
-  }
 
   prove every at in 0..table.size {
     batches.count(batch => covers(batch, at, table, workers)) <= 1
