@@ -43,28 +43,51 @@ All workers follow the same rules (src/worker.stet), and none is in charge. Each
 3. **Joiner** (src/joiner.stet). It pairs up the rows that it's sent, and saves the result. The
    joined table is the results that the homes accepted.
 
-src/protocol.stet lists the messages. src/simulation.stet drives the workers, on the network of
-src/network.stet and the machines of src/machine.stet.
+src/protocol.stet lists the messages. src/world.stet puts the workers on the machines of
+src/machine.stet and the network of src/network.stet, and src/simulation.stet runs it to the end.
+src/proofs/ and src/counting.stet hold only lemmas.
 
 ## What's proved, and what's tested
 
-Proved, for every call that returns:
+The numbers are those of the rules in NOTES.md. The proofs cover every input, option, seed and
+fault, but say nothing of a run that panics or never ends.
 
-- However a player's grid is reshaped, and its rectangles lent, divided or taken back, each pair is
-  in exactly one rectangle. In a finished grid, each is in exactly one accepted rectangle.
-- A grid accepts a result only for a loan that's open, and that closes the loan.
-- A grid lends a rectangle away from home, or divides one, only while its estimate exceeds the
-  limit. The estimate is exact once both tables are read. How it's scaled before then is only tested.
-- A cut halves the longer side, as measured within the estimate, and leaves the other side whole.
-  Dividing makes just that cut. That reshaping cuts until the pieces fit the limit is only tested.
-- The rows picked out for a rectangle are exactly those that it spans, and a job with no pairs left
-  has paired each of its shots with each of its events once.
-- A batch of rows that's already stored changes nothing when it comes again.
+**Proved**
 
-Only tested: that the workers put those parts together correctly over the network, that crashes lose
-no row or result, that the join ends, that the load is even, and the CSV and the report's figures.
-The tests compare whole runs with nested loops, on generated tables and faults, and with a crash of
-each worker at each tick of a small run. The scripts in test/ compare the built program with Unix's
-`join`, and run 450,000 rows through it.
+- **Exactly once (1).** The joined table of a whole run pairs each input shot once with each event
+  of the same player, and with no other (`run` in src/simulation.stet). On the way, each row is
+  appended once to its own player and never moves, each pair is in exactly one rectangle, and the
+  result collected for an accepted loan is the pairs of that loan's rectangle. The proof starts at
+  the parsed rows and stops at the pairs in memory.
+- **The limit (2).** A rectangle is lent away from home, cut or divided only while its player's
+  estimate exceeds the limit, and none that's lent has more pairs than the limit. Each revision sets
+  the estimate to the player's share of the rows that the home knows were read, scaled to each whole
+  table and rounded down. So it's exact after the last, and before that it's too high only if the
+  player had more than their true share of those rows.
+- **The longer side (3).** Every cut, in reshaping or dividing, halves the longer side as measured
+  within the estimate, and leaves the other whole. No other change to a grid splits a rectangle.
+- **Only the rows needed (4).** Every letter that lends a rectangle, first or again, goes to that
+  loan's worker and has exactly the rows that the rectangle spans. Every batch has exactly those of
+  its chunk's rows that belong at the home that it goes to.
+- **The report's counts (6).** The rows sent to homes, to each worker and in all are those in the
+  letters that the network was given. Messages are counted as sent, lost or repeated just when they
+  are. A worker's pairs kept are those of the joined table that came from its disk, and each turn
+  notes just the pairs that it made. Each loan is noted with the estimate that it was made on, and
+  the tally counts each note once, for the right worker or player. The proofs stop at those numbers.
 
-Checked on every run: each grid is finished before the table is put together.
+**Checked on every run.** Each grid is finished, and each accepted result is on its worker's disk,
+before the table is put together. Exactly once relies on these two checks: if either failed, the
+program would panic and write no table.
+
+**Only tested**
+
+- That the join ends (5) and doesn't panic, and that the load is even. The tests compare whole runs
+  with nested loops, on generated tables and faults, at 99% loss, and with a crash of each worker at
+  each tick of a small run.
+- The rest of the report (6): that crashes, slowdowns, reshapes and the ends of loans are noted when
+  they happen, the split of rows into kept, taken back and sent again, the players' sizes and
+  rectangles, "pairs if not spread", the percentages, and that each number is printed in its place.
+  src/report.tests works out the whole report again from the letters and notes of generated runs.
+- Reading and writing CSV, and that the options reach the simulation. Generated files with blank,
+  padded and quoted names are compared with nested loops. The scripts in test/ compare the built
+  program with Unix's `join`, and run 450,000 rows through it.
