@@ -41,6 +41,14 @@ test "generate refuses what makes no sense, and reports a failed write" with sce
   })
 }
 
+test "generate leaves a file alone that it's given for both tables" with scenarios {
+  with_tool(() => {
+    expect run_command("generate shots ./shots --shot-rows 1")
+      == CommandResult { exit_code: 2, stderr: "starjoin: the two tables need different files\n" }
+    expect read_file("shots") == shots_csv
+  })
+}
+
 test "join writes each matching pair once, even of rows that look alike" with scenarios {
   options = each("", "--limit 1 --workers 3 --loss 40 --repeats 40 --crashes 6", "--workers 1")
   with_tool(() => {
