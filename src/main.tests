@@ -1,5 +1,6 @@
 // These tests run the real main on a simulated machine.
 import csv
+import file_details
 import server/scenarios { CommandResult, read_file, run_command, write_file }
 
 const shots_csv = "player,zone\nAda,rim\nBo,paint\nAda,corner\nAda,rim\nCy,rim\n"
@@ -132,6 +133,42 @@ test "join doesn't overwrite an input, and reports a failed write" with scenario
       == CommandResult { exit_code: 2, stderr: "starjoin: --out is one of the input tables\n" }
     expect read_file("defense") == defense_csv
     expect run_command("join shots defense -o nowhere/out").exit_code == 3
+  })
+}
+
+// Two tables and a file that isn't one, another way to name each table, and names of nothing.
+table Place   | path: Str {
+  shots       | "shots"
+  shots_again | "./shots"
+  defense     | "defense"
+  linked      | "link"
+  notes       | "notes"
+  unused      | "new"
+  unreachable | "nowhere/new"
+}
+
+type Request = generate(Place, Place) | join(Place, Place, Place)
+
+fn command_line(request: Request) -> Text {
+  match request {
+    :generate(first, second) => "generate {first.path} {second.path} --shot-rows 1 --defense-rows 1"
+    :join(first, second, out) => "join {first.path} {second.path} -o {out.path}"
+  }
+}
+
+test "a command that's refused changes no file that was there" (request: Request) with scenarios {
+  with_tool(() => {
+    write_file("notes", "not a table\n")
+    scenarios.main_host().edit_disk(disk => {
+      with Fs, Disk, FileInfo, FileControl = edit disk {
+        file_details.make_symlink("defense", "link")
+      }
+    })
+
+    if run_command(command_line(request)).exit_code == 2 {
+      expect read_file("shots") == shots_csv and read_file("defense") == defense_csv
+      expect read_file("notes") == "not a table\n"
+    }
   })
 }
 
