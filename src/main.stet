@@ -56,14 +56,18 @@ fn generate(shots: Path, defense: Path, options: Generate) {
     seed: options.seed,
   }
 
+  check_different(shots, defense)
   io.save_or_print(shots, add => league.write(:shots, options.shot_rows, add))
 
-  // This can only be asked once the file exists.
+  // Two names for a new file only show as the same once it exists.
+  check_different(shots, defense)
+  io.save_or_print(defense, add => league.write(:defense, options.defense_rows, add))
+}
+
+fn check_different(shots: Path, defense: Path) {
   if io.is_same_file(shots, defense) {
     fail BadInput { message: "the two tables need different files" }
   }
-
-  io.save_or_print(defense, add => league.write(:defense, options.defense_rows, add))
 }
 
 fn read_table(file: cli.File) -> Table {
