@@ -24,6 +24,8 @@
   `defense_`. Its lines are grouped by player and rectangle, so their order depends on the run.
 - `--out` may not be one of the inputs, and `generate` needs two different files. A command that's
   refused changes no file that was there, though `generate` may have made its first one.
+- If `--out` is the pipe or file that standard output goes to, the trace and the report go to
+  standard error.
 - A player's estimate is revised when more of that player's rows arrive, and when the last row of
   all does.
 - A square is cut across its shots. No rectangle that's lent has more pairs than the limit.

@@ -98,9 +98,10 @@ fn join(shots_file: cli.File, defense_file: cli.File, options: Join) {
     mishaps: chaos.schedule(cluster, input, options.crashes, options.slowdowns, options.seed),
   }
 
+  stream = stream_apart_from(out)
   outcome = simulation.run(cluster, faults, input, (now, outbox) => {
     if options.trace {
-      for line in story.lines(now, outbox) { Console.print(line) }
+      for line in story.lines(now, outbox) { stream.print_line(line) }
     }
   })
 
@@ -109,7 +110,31 @@ fn join(shots_file: cli.File, defense_file: cli.File, options: Join) {
     for part in outcome.parts { tables.write_pairs(part.pairs, add) }
   })
 
-  io.with_stdout(add => add(report.text(cluster, outcome)))
+  stream.print(report.text(cluster, outcome))
+}
+
+// Where the trace and the report go.
+type Stream = stdout | stderr
+
+// Standard output, unless the table goes there. A terminal or /dev/null keeps no table to spoil.
+fn stream_apart_from(out: Path) -> Stream {
+  is_device = io.stat(out) is some(found) and found.kind == :char_device
+  if io.is_same_file(out, "/dev/stdout") and not is_device { :stderr } else { :stdout }
+}
+
+fn Stream.print_line(self, line: Str) {
+  match self {
+    :stdout => Console.print(line)
+    :stderr => io.print_error(line)
+  }
+}
+
+// Fails if any of standard output was lost, including the lines before this text.
+fn Stream.print(self, text: Str) {
+  match self {
+    :stdout => io.with_stdout(add => add(text))
+    :stderr => io.print_error(text.trim_suffix("\n"))
+  }
 }
 
 fn run(command: Command) {
