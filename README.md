@@ -70,10 +70,10 @@ fault, but say nothing of a run that panics or never ends.
   loan's worker and has exactly the rows that the rectangle spans. Every batch has exactly those of
   its chunk's rows that belong at the home that it goes to.
 - **The report's counts (6).** The rows sent to homes, to each worker and in all are those in the
-  letters that the network was given. Messages are counted as sent, lost or repeated just when they
-  are. A worker's pairs kept are those of the joined table that came from its disk, and each turn
-  notes just the pairs that it made. Each loan is noted with the estimate that it was made on, and
-  the tally counts each note once, for the right worker or player. The proofs stop at those numbers.
+  letters that the network was given. Messages are counted just when the network sends, loses or
+  repeats them. The workers' pairs kept add up to the joined table. Each turn notes just the pairs
+  that it made, and each loan is noted with the estimate that it was made on. Each note that reaches
+  the tally is counted once, for the right worker or player. The proofs stop at those numbers.
 
 **Checked on every run.** Each grid is finished, and each accepted result is on its worker's disk,
 before the table is put together. Exactly once relies on these two checks: if either failed, the
@@ -83,11 +83,13 @@ program would panic and write no table.
 
 - That the join ends (5) and doesn't panic, and that the load is even. The tests compare whole runs
   with nested loops, on generated tables and faults, at 99% loss, and with a crash of each worker at
-  each tick of a small run.
-- The rest of the report (6): that crashes, slowdowns, reshapes and the ends of loans are noted when
-  they happen, the split of rows into kept, taken back and sent again, the players' sizes and
+  each tick of a small run. They check the load only on a network that loses little.
+- The rest of the report (6): that kept pairs are credited to the worker who made them, that
+  crashes, slowdowns, reshapes and the ends of loans are noted when they happen, that every note
+  reaches the tally, the split of rows into kept, taken back and sent again, the players' sizes and
   rectangles, "pairs if not spread", the percentages, and that each number is printed in its place.
   src/report.tests works out the whole report again from the letters and notes of generated runs.
 - Reading and writing CSV, and that the options reach the simulation. Generated files with blank,
   padded and quoted names are compared with nested loops. The scripts in test/ compare the built
   program with Unix's `join`, and run 450,000 rows through it.
+- That a refused command changes no file that was there, and that the report stays out of the table.
