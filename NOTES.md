@@ -7,6 +7,13 @@
 - **What if a key was spread, and then turns out to be small?** Rectangles that were handed out
   while its estimate was over the limit stand. The rest are joined on the key's own worker.
 - **How long is a side while rows are still arriving?** It's as long as the estimate says.
+- **Should the load stay even on a very bad network?** It doesn't. A home takes the other workers
+  for silent, and keeps its stars. On the default tables the busiest worker makes 14% of the pairs
+  at `--loss 5`, 28% at 60 and 71% at 90. More patience would help, but notice a crash later.
+- **Is a message that reaches a crashed worker "lost"?** We assume not. The report counts only what
+  the network drops, so it says 0 with `--loss 0`. Such messages could have a line of their own.
+- **Is an empty line in a one-column table a row with a blank name?** We assume not. Empty lines are
+  skipped in any table, so a blank name alone on its line has to be written `""`.
 
 ## Rules that must always hold
 1. Every shot is paired with every defensive event of the same player exactly once, and with no

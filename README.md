@@ -28,6 +28,11 @@ list the options. The same input, options and seed always give the same run. The
 bad options or input, and 3 if the output can't be written. The joined table is held in memory: 62
 million pairs took 11 seconds and 1.5 GB.
 
+Extreme options are slow on large tables. On 450,000 rows that take about a second by default,
+`--workers 1000` took 28 seconds and 4 GB, `--delay 20000` took 70 seconds, and `--loss 99` took 7
+minutes. A tiny limit is slow too, since each new estimate redraws all of a star's waiting
+rectangles: 47 million pairs took 6 seconds by default, and 82 with `--limit 20`.
+
 ## How it works
 
 All workers follow the same rules (src/worker.stet), and none is in charge. Each has three roles.
