@@ -29,9 +29,9 @@ pub fn schedule(
 }
 
 fn shortest_run(cluster: Cluster, input: Rows) -> Tick {
-  var shots_by_player = Map<Text, Int>()
-  for row in input.shots { shots_by_player.increment(row.player) }
-  pairs = input.defense.sum(row => shots_by_player.get(row.player) else 0)
+  var shots_by_key = Map<Text, Int>()
+  for row in input.shots { shots_by_key.increment(row.key) }
+  pairs = input.defense.sum(row => shots_by_key.get(row.key) else 0)
   longer_table = max(input.shots.size, input.defense.size)
   turns = max(cluster.turns_for(pairs), longer_table.ceil_div(scanner.chunk_rows))
   turns.ceil_div(cluster.workers)

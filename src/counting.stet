@@ -81,9 +81,9 @@ pub proof fn copies_in_pieces<T: Exact>(
   claim copies(row, pieces.flat_map(rows_in)) == pieces.sum(piece => copies(row, rows_in(piece)))
 }
 
-// A sum over different names, in which only one can count.
-pub proof fn one_term(names: [Text], only: Text, term: fn(Text) -> Int) {
-  require names.all_distinct(name => name), every name in names { name == only or term(name) == 0 }
+// A sum over different keys, in which only one can count.
+pub proof fn one_term(keys: [Text], only: Text, term: fn(Text) -> Int) {
+  require keys.all_distinct(key => key), every key in keys { key == only or term(key) == 0 }
 
-  claim names.sum(term) == if names.has(only) { term(only) } else { 0 }
+  claim keys.sum(term) == if keys.has(only) { term(only) } else { 0 }
 }

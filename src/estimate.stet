@@ -1,11 +1,11 @@
-// How many rows a player is thought to have while the tables are still being read.
+// How many rows a key is thought to have while the tables are still being read.
 import ./rectangle { Counts, no_rows }
 
 // The true counts are somewhere from `seen` to `ceiling`. All three agree in the end.
 pub data Sizes {
-  seen: Counts,      // the player's rows that have arrived
+  seen: Counts,      // the key's rows that have arrived
   estimate: Counts,  // if the unread rows are like those read so far
-  ceiling: Counts,   // if every unread row is this player's
+  ceiling: Counts,   // if every unread row is this key's
 } where seen.is_within(estimate) and estimate.is_within(ceiling)
 
 // Whether these sizes are right for the moment when `scanned` rows of the tables had been read.
@@ -17,7 +17,7 @@ pub spec fn Sizes.follow_from(self, scanned: Counts, tables: Counts) -> Bool {
 }
 
 // Whether `estimate` is the largest number that's no greater a share of `total` than `seen` is of
-// `scanned`. Nothing is expected of a player who has no rows yet.
+// `scanned`. Nothing is expected of a key that has no rows yet.
 spec fn is_in_proportion(estimate: Int, total: Int, seen: Int, scanned: Int) -> Bool {
   if seen == 0 {
     estimate == 0
@@ -26,7 +26,7 @@ spec fn is_in_proportion(estimate: Int, total: Int, seen: Int, scanned: Int) -> 
   }
 }
 
-// The sizes of a player who had `seen` of the first `scanned` rows of the two tables.
+// The sizes of a key that had `seen` of the first `scanned` rows of the two tables.
 pub fn sizes(seen: Counts, scanned: Counts, tables: Counts) -> Sizes {
   require seen.is_within(scanned), scanned.is_within(tables)
 
@@ -46,8 +46,8 @@ pub fn sizes(seen: Counts, scanned: Counts, tables: Counts) -> Sizes {
   }
 }
 
-// An estimate is too high only if the player has had more than their true share of the rows read.
-// So nobody else is spread by mistake.
+// An estimate is too high only if the key has had more than its true share of the rows read.
+// So no other key is spread by mistake.
 pub proof fn fair_sample_never_overestimates(
   guess: Sizes,
   scanned: Counts,
@@ -61,14 +61,14 @@ pub proof fn fair_sample_never_overestimates(
   claim guess.estimate.shots * guess.estimate.defense <= truth.shots * truth.defense
 }
 
-// The sizes of any player before a row has been read.
+// The sizes of any key before a row has been read.
 pub fn unknown(tables: Counts) -> Sizes { sizes(no_rows, no_rows, tables) }
 
 fn scaled_up(seen: Size, scanned: Size, total: Size) -> Size {
   if scanned == 0 { 0 } else { seen * total / scanned }
 }
 
-test "a player's share of the rows read is scaled up to the whole table" {
+test "a key's share of the rows read is scaled up to the whole table" {
   result = sizes(
     Counts { shots: 30, defense: 1 },
     Counts { shots: 100, defense: 3 },

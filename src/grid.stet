@@ -1,11 +1,11 @@
-// The ledger of one player's pairs: which rectangles are waiting, which are lent to a worker, and
+// The ledger of one key's pairs: which rectangles are waiting, which are lent to a worker, and
 // which are done. Every change to it is here, so that its claims hold whatever the network does.
 import ./estimate { Sizes }
 import ./rectangle { Cell, Counts, Rectangle }
 
 pub type WorkerId = Size
 
-// The most pairs that a player may be expected to have without being spread.
+// The most pairs that a key may be expected to have without being spread.
 pub type Limit = Int where it >= 1
 
 // One attempt to have a worker join a rectangle. Its number is never used again.
@@ -19,7 +19,7 @@ pub type Grid {
   pub readonly running: Map<Int, Lease> = Map(),
   pub readonly done: List<Lease> = [],
 }
-  // Each pair that the player may yet have is in exactly one rectangle, and no other pair is.
+  // Each pair that the key may yet have is in exactly one rectangle, and no other pair is.
   claim every cell: Cell {
     holders(@waiting, cell) + leases_of(@running.values(), cell) + leases_of(@done, cell)
       == Int(@sizes.ceiling.has(cell))
@@ -79,7 +79,7 @@ pub fn Grid.new(home: WorkerId, limit: Limit, tables: Counts) -> Grid {
 pub fn Grid.is_heavy(self) -> Bool { @sizes.estimate.pairs() > @limit }
 
 pub fn Grid.is_finished(self) -> Bool {
-  // In a finished grid, each of the player's pairs is in exactly one accepted result.
+  // In a finished grid, each of the key's pairs is in exactly one accepted result.
   claim if result {
     every cell: Cell { leases_of(@done, cell) == Int(@sizes.seen.has(cell)) }
   }
@@ -234,7 +234,7 @@ pub fn Grid.take_back(edit self, number: Int) {
 }
 
 // Ends a lease without a result, and cuts its rectangle in two. Returns false, and leaves the lease
-// running, if the player isn't heavy or the rectangle is a single pair.
+// running, if the key isn't heavy or the rectangle is a single pair.
 pub fn Grid.divide(edit self, number: Int) -> Bool {
   require @running.has(number)
 

@@ -1,6 +1,6 @@
 fn counts(shots: Size, defense: Size) -> Counts { Counts { shots, defense } }
 
-// A grid at worker 0, for a player whose rows have all arrived.
+// A grid at worker 0, for a key whose rows have all arrived.
 fn settled(seen: Counts, limit: Limit) -> Grid {
   var grid = Grid.new(0, limit, seen)
   grid.reshape(estimate.sizes(seen, seen, seen))
@@ -9,14 +9,14 @@ fn settled(seen: Counts, limit: Limit) -> Grid {
 
 fn Grid.shapes(self) -> List<Counts> { @waiting.map(each => each.sides()) }
 
-test "a player at the limit stays whole and at home" {
+test "a key at the limit stays whole and at home" {
   var grid = settled(counts(6, 4), 24)
   expect grid.shapes() == [counts(6, 4)]
   expect grid.lend(0, 1) is none
   expect grid.lend(0, 0) is not none
 }
 
-test "a player one pair over the limit is cut and may be spread" {
+test "a key one pair over the limit is cut and may be spread" {
   var grid = settled(counts(6, 4), 23)
   expect grid.shapes() == [counts(3, 4), counts(3, 4)]
   expect grid.lend(0, 1) is not none
@@ -31,7 +31,7 @@ test "the grid turns when the other side proves to be the longer one" {
   expect grid.shapes() == [counts(4, 10), counts(4, 10)]
 }
 
-test "a player who only looked heavy is put back together" {
+test "a key that only looked heavy is put back together" {
   tables = counts(100, 100)
   var grid = Grid.new(0, 40, tables)
   grid.reshape(estimate.sizes(counts(2, 2), counts(2, 2), tables))
@@ -48,7 +48,7 @@ test "a wild early estimate makes few rectangles" {
 }
 
 // A sliver copies many rows for few pairs, which is the harm that cutting the longer side prevents.
-test "no piece is a sliver, unless the player's rectangle is that thin" {
+test "no piece is a sliver, unless the key's rectangle is that thin" {
   limit = each(1, 7, 30, 100)
   for shots in 1..30 {
     for defense in 1..30 {
@@ -69,7 +69,7 @@ test "a result is accepted once" {
   expect grid.is_finished()
 }
 
-test "neither a light player's rectangle nor a single pair is divided" {
+test "neither a light key's rectangle nor a single pair is divided" {
   var light = settled(counts(2, 2), 4), tiny = settled(counts(2, 2), 1)
   expect light.lend(0, 0) is not none and not light.divide(0)
   expect tiny.lend(0, 0) is not none and not tiny.divide(0)

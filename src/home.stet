@@ -1,4 +1,4 @@
-// A worker's third role: it's the home of some players. It lends their rectangles out, follows each
+// A worker's third role: it's the home of some keys. It lends their rectangles out, follows each
 // loan, and accepts one result for each rectangle.
 import ./grid { Lease, WorkerId }
 import ./protocol { Cluster, Outbox, Tick }
@@ -6,14 +6,14 @@ import ./rectangle { Counts }
 import ./roster { Roster }
 import ./tables { Rows }
 
-type Loan { player: Text, lease: Lease, sent_at: Tick }
+type Loan { key: Text, lease: Lease, sent_at: Tick }
 
 // What this home knows of a worker.
 type Peer {
   pairs_lent: Int = 0,
   quiet_since: Tick = 0,  // its last letter, or else when it began to owe this home a result
   times_silent: Int = 0,
-  avoided_until: Tick = 0,  // it's lent no heavy player's rectangle before then
+  avoided_until: Tick = 0,  // it's lent no heavy key's rectangle before then
 }
 
 fn Peer.is_trusted(self, now: Tick) -> Bool { now >= @avoided_until }
@@ -25,7 +25,7 @@ const base_patience = 5
 type Memory {
   loans: Map<Int, Loan> = Map(),
   peers: List<Peer>,
-  // The players who may have a rectangle to lend. Light ones can only go to this worker, so they
+  // The keys that may have a rectangle to lend. Light ones can only go to this worker, so they
   // have a queue of their own, and don't hold the heavy ones up.
   light: Deque<Text> = Deque(),
   heavy: Deque<Text> = Deque(),
@@ -54,9 +54,9 @@ fn Memory.new(cluster: Cluster) -> Memory {
 // Rebuilds the loans and queues from the grids, so that work which went on meanwhile still counts.
 pub fn Home.restart(edit self, now: Tick) {
   @memory = Memory.new(@cluster)
-  for player in @roster.players.keys() {
-    @enqueue(player)
-    for lease in @roster.players[player].grid.running.values() { @open_loan(player, lease, now) }
+  for key in @roster.groups.keys() {
+    @enqueue(key)
+    for lease in @roster.groups[key].grid.running.values() { @open_loan(key, lease, now) }
   }
 }
 
@@ -89,8 +89,8 @@ pub fn Home.on_finished(edit self, number: Int, edit out: Outbox) {
   claim @keeps_grants(old self, out, old out)
 
   loan = @close_loan(number) else return
-  lease = @roster.accept(loan.player, number) else panic("a loan is running")
-  out.note(:accepted(loan.player, lease))
+  lease = @roster.accept(loan.key, number) else panic("a loan is running")
+  out.note(:accepted(loan.key, lease))
 }
 
 // Divides a rectangle that's going too slowly, so that other workers can share it.
@@ -112,9 +112,9 @@ pub fn Home.on_working(
   if not is_lagging(@cluster, loan.lease, ticks_left) { return }
   @avoid(from, now)
   has_helper = @memory.peers.any(peer => peer.is_trusted(now))
-  if has_helper and @roster.divide(loan.player, number) {
+  if has_helper and @roster.divide(loan.key, number) {
     @cancel(loan, edit out)
-    out.note(:divided(loan.player, loan.lease))
+    out.note(:divided(loan.key, loan.lease))
   }
 }
 
@@ -135,7 +135,7 @@ pub fn Home.on_unknown(edit self, number: Int, now: Tick, edit out: Outbox) {
 pub fn Home.tick(edit self, now: Tick, edit out: Outbox) {
   claim @keeps_grants(old self, out, old out)
 
-  for player in @roster.revise(edit out) { @enqueue(player) }
+  for key in @roster.revise(edit out) { @enqueue(key) }
   if now % @cluster.round_trip() == 0 {
     @reassign_from_silent(now, edit out)
     @ask_about_loans(now, edit out)
@@ -158,9 +158,9 @@ fn Home.reassign_from_silent(edit self, now: Tick, edit out: Outbox) {
     @memory.peers[worker].times_silent += 1
     @avoid(worker, now)
     for loan in @memory.loans.values().filter(each => each.lease.worker == worker) {
-      @roster.take_back(loan.player, loan.lease.number)
+      @roster.take_back(loan.key, loan.lease.number)
       @cancel(loan, edit out)
-      out.note(:reassigned(loan.player, loan.lease))
+      out.note(:reassigned(loan.key, loan.lease))
     }
   }
 }
@@ -179,7 +179,7 @@ fn Home.cancel(edit self, loan: Loan, edit out: Outbox) {
   claim @keeps_grants(old self, out, old out)
 
   _ = @close_loan(loan.lease.number)
-  @enqueue(loan.player)
+  @enqueue(loan.key)
   out.send(loan.lease.worker, :cancel(loan.lease.number))
 }
 
@@ -191,20 +191,20 @@ fn Home.ask_about_loans(self, now: Tick, edit out: Outbox) {
   }
 }
 
-fn Home.enqueue(edit self, player: Str) {
-  edit queue = if @is_heavy(player) { @memory.heavy } else { @memory.light }
-  queue.push_back(player)
+fn Home.enqueue(edit self, key: Str) {
+  edit queue = if @is_heavy(key) { @memory.heavy } else { @memory.light }
+  queue.push_back(key)
 }
 
-fn Home.is_heavy(self, player: Str) -> Bool { @roster.players[player].grid.is_heavy() }
+fn Home.is_heavy(self, key: Str) -> Bool { @roster.groups[key].grid.is_heavy() }
 
-// A player whose estimate has crossed the limit is in the other queue by now, so in both of these
+// A key whose estimate has crossed the limit is in the other queue by now, so in both of these
 // loops the old entry is just dropped.
 fn Home.lend_light(edit self, now: Tick, edit out: Outbox) {
   claim @keeps_grants(old self, out, old out)
 
-  while @has_room(@id) and @memory.light.pop_front() is some(player) {
-    if not @is_heavy(player) and @lend(player, @id, now, edit out) { @enqueue(player) }
+  while @has_room(@id) and @memory.light.pop_front() is some(key) {
+    if not @is_heavy(key) and @lend(key, @id, now, edit out) { @enqueue(key) }
   }
 }
 
@@ -212,8 +212,8 @@ fn Home.lend_heavy(edit self, now: Tick, edit out: Outbox) {
   claim @keeps_grants(old self, out, old out)
 
   while not @memory.heavy.is_empty() and @least_loaded(now) is some(worker) {
-    player = @memory.heavy.pop_front() else panic("the queue isn't empty")
-    if @is_heavy(player) and @lend(player, worker, now, edit out) { @enqueue(player) }
+    key = @memory.heavy.pop_front() else panic("the queue isn't empty")
+    if @is_heavy(key) and @lend(key, worker, now, edit out) { @enqueue(key) }
   }
 }
 
@@ -237,35 +237,35 @@ fn Home.least_loaded(self, now: Tick) -> WorkerId? {
   best
 }
 
-// Returns false if none of the player's rectangles is ready.
-fn Home.lend(edit self, player: Str, worker: WorkerId, now: Tick, edit out: Outbox) -> Bool {
+// Returns false if none of the key's rectangles is ready.
+fn Home.lend(edit self, key: Str, worker: WorkerId, now: Tick, edit out: Outbox) -> Bool {
   claim @keeps_grants(old self, out, old out)
 
   // Each new lease is sent once and noted once, with the estimate that it was made on.
   claim out.letters.size == (old out.letters).size + Int(result)
   claim if result {
-    ledger = @roster.players[player].grid
+    ledger = @roster.groups[key].grid
     lease = ledger.running[old @roster.next_lease]
-    out.events == old out.events + [:lent(player, lease, ledger.sizes.estimate)]
+    out.events == old out.events + [:lent(key, lease, ledger.sizes.estimate)]
   } else {
     out.events == old out.events
   }
 
-  lease = @roster.lend(player, worker) else return false
-  @open_loan(player, lease, now)
+  lease = @roster.lend(key, worker) else return false
+  @open_loan(key, lease, now)
   @send_rows(lease.number, now, edit out)
-  out.note(:lent(player, lease, @roster.players[player].grid.sizes.estimate))
+  out.note(:lent(key, lease, @roster.groups[key].grid.sizes.estimate))
   true
 }
 
 fn Home.send_rows(edit self, number: Int, now: Tick, edit out: Outbox) {
   edit loan = @memory.loans[number]
-  @roster.send_rows(loan.player, number, edit out)
+  @roster.send_rows(loan.key, number, edit out)
   loan.sent_at = now
 }
 
-fn Home.open_loan(edit self, player: Str, lease: Lease, now: Tick) {
-  @memory.loans[lease.number] = Loan { player, lease, sent_at: now }
+fn Home.open_loan(edit self, key: Str, lease: Lease, now: Tick) {
+  @memory.loans[lease.number] = Loan { key, lease, sent_at: now }
   edit peer = @memory.peers[lease.worker]
   if peer.pairs_lent == 0 { peer.quiet_since = now }
   peer.pairs_lent += lease.rectangle.pairs()

@@ -23,12 +23,12 @@ fn Home.step(edit self, now: Tick) -> Outbox {
   out
 }
 
-test "light players are joined at home, though other workers are idle" {
+test "light keys are joined at home, though other workers are idle" {
   var home = home_with(samples.rows("aabc", "aabd"), 4)
   expect assignments(home.step(0)).map(each => each.to) == [0, 0]
 }
 
-test "a heavy player is spread, and each worker gets just its rectangle's rows" {
+test "a heavy key is spread, and each worker gets just its rectangle's rows" {
   input = samples.rows("aaaaaa", "aa")
   var home = home_with(input, 6)
   expect assignments(home.step(0)) == [
@@ -78,7 +78,7 @@ test "a silent worker's rectangle is reassigned, and its late result is ignored"
   expect out.letters.map(letter => letter.message) == [:cancel(lost.lease)]
   home.on_finished(lost.lease, edit out)
   home.on_finished(2, edit out)
-  expect home.roster.players["a"].grid.done.map(lease => lease.number) == [0, 2]
+  expect home.roster.groups["a"].grid.done.map(lease => lease.number) == [0, 2]
 }
 
 test "a worker that keeps answering keeps its rectangle" {
@@ -105,7 +105,7 @@ test "a lagging rectangle is cut across its longer side, and shared by the other
   ]
 
   home.on_finished(slow.lease, edit out)
-  expect home.roster.players["a"].grid.done.size == 1
+  expect home.roster.groups["a"].grid.done.size == 1
 }
 
 test "a canceled lease's worker is told, whether it was silent or slow" {

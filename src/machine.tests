@@ -1,7 +1,7 @@
 import ./protocol { Event }
 import ./samples
 
-// The only worker of a cluster, which has both tables of a player with one pair.
+// The only worker of a cluster, which has both tables of a key with one pair.
 fn lone_machine() -> Machine {
   input = samples.rows("a", "a")
   Machine { worker: Worker.new(0, samples.cluster(1, 4, input), input) }

@@ -20,11 +20,11 @@ pub data Cluster {
   tables: Counts,  // the rows in each whole table
 }
 
-// The worker that ordinary division by player would give all of this player's pairs to. Here it
-// collects the player's rows and keeps the player's grid.
-pub fn Cluster.home_of(self, player: Str) -> WorkerId {
+// The worker that ordinary division by key would give all of this key's pairs to. Here it
+// collects the key's rows and keeps the key's grid.
+pub fn Cluster.home_of(self, key: Str) -> WorkerId {
   // FNV's low bits depend only on the low bits of each byte, so the high ones are folded in.
-  hash = fnv.hash_32(player)
+  hash = fnv.hash_32(key)
   Int(hash ^ (hash >> 16)) % @workers
 }
 
@@ -48,11 +48,11 @@ pub data Letter { from: WorkerId, to: WorkerId, message: Message }
 
 // What a worker tells the simulation for its report. No other worker hears of it.
 pub type Event =
-  | reshaped(player: Text, estimate: Counts, waiting: Size)
-  | lent(player: Text, lease: Lease, estimate: Counts)
-  | accepted(player: Text, lease: Lease)
-  | reassigned(player: Text, lease: Lease)
-  | divided(player: Text, lease: Lease)
+  | reshaped(key: Text, estimate: Counts, waiting: Size)
+  | lent(key: Text, lease: Lease, estimate: Counts)
+  | accepted(key: Text, lease: Lease)
+  | reassigned(key: Text, lease: Lease)
+  | divided(key: Text, lease: Lease)
   | joined(pairs: Int)
   | crashed
   | restarted

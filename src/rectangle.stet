@@ -1,7 +1,7 @@
-// The geometry of one player's pairs. Number the player's shots along one side and the defensive
+// The geometry of one key's pairs. Number the key's shots along one side and the defensive
 // events along the other, and each pair is a cell.
 
-// The pair of a player's nth shot and mth defensive event, counting from 0.
+// The pair of a key's nth shot and mth defensive event, counting from 0.
 pub data Cell { shot: Int, defense: Int }
 
 // A number of rows from each table.
@@ -20,7 +20,7 @@ pub fn Counts.is_within(self, other: Counts) -> Bool {
   @shots <= other.shots and @defense <= other.defense
 }
 
-// Whether a player with this many rows has this pair.
+// Whether a key with this many rows has this pair.
 pub fn Counts.has(self, cell: Cell) -> Bool {
   0 <= cell.shot < @shots and 0 <= cell.defense < @defense
 }
@@ -62,13 +62,13 @@ pub spec fn Rectangle.contains(self, part: Rectangle) -> Bool {
     and part.defense.end <= @defense.end
 }
 
-// The pairs that it would have if the player had only so many rows.
+// The pairs that it would have if the key had only so many rows.
 pub spec fn Rectangle.pairs_within(self, counts: Counts) -> Int {
   max(min(@shots.end, counts.shots) - @shots.start, 0)
     * max(min(@defense.end, counts.defense) - @defense.start, 0)
 }
 
-// Returns the part that would be left if the player had only so many rows.
+// Returns the part that would be left if the key had only so many rows.
 pub fn Rectangle.clipped(self, counts: Counts) -> Rectangle? {
   claim every cell: Cell {
     (result is some(part) and part.has(cell)) == (@has(cell) and counts.has(cell))

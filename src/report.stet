@@ -4,7 +4,7 @@ import ./protocol { Cluster }
 import ./simulation { Outcome }
 import ./tally { Tally }
 
-const players_listed = 10
+const keys_listed = 10
 
 pub fn text(cluster: Cluster, outcome: Outcome) -> Text {
   pairs = outcome.parts.sum(part => part.pairs.size)
@@ -13,7 +13,7 @@ pub fn text(cluster: Cluster, outcome: Outcome) -> Text {
     + "in {outcome.ticks.with_commas()} ticks.\n"
   sections = [
     summary,
-    spread_players(cluster, outcome),
+    spread_keys(cluster, outcome),
     load(outcome),
     copying(cluster, outcome.counted),
     faults(outcome),
@@ -22,12 +22,12 @@ pub fn text(cluster: Cluster, outcome: Outcome) -> Text {
   sections.join("\n")
 }
 
-fn spread_players(cluster: Cluster, outcome: Outcome) -> Text {
-  names = outcome.counted.players
-    .filter_map((name, player) => player.spread_at.map(estimate => (name, estimate)))
-    .sorted_by(((name, _)) => -outcome.grids[name].sizes.seen.pairs())
+fn spread_keys(cluster: Cluster, outcome: Outcome) -> Text {
+  keys = outcome.counted.by_key
+    .filter_map((key, counted) => counted.spread_at.map(estimate => (key, estimate)))
+    .sorted_by(((key, _)) => -outcome.grids[key].sizes.seen.pairs())
   limit = cluster.limit.with_commas()
-  if names.is_empty() { return "No player was spread. The limit is {limit} pairs.\n" }
+  if keys.is_empty() { return "No player was spread. The limit is {limit} pairs.\n" }
 
   var rows: List<List<Text>> = [
     [
@@ -35,19 +35,26 @@ fn spread_players(cluster: Cluster, outcome: Outcome) -> Text {
       "rows lent",
     ],
   ]
-  for (name, estimate) in names.first_items(players_listed) {
-    ledger = outcome.grids[name]
+  for (key, estimate) in keys.first_items(keys_listed) {
+    ledger = outcome.grids[key]
     seen = ledger.sizes.seen
-    player = outcome.counted.players[name]
+    counted = outcome.counted.by_key[key]
     workers = Set.of(ledger.done.map(lease => lease.worker)).size
-    figures = [seen.pairs(), estimate, player.reshapes, ledger.done.size, workers, player.rows_lent]
-    rows.push(numbers([name, "{seen.shots} x {seen.defense}"], figures))
+    figures = [
+      seen.pairs(),
+      estimate,
+      counted.reshapes,
+      ledger.done.size,
+      workers,
+      counted.rows_lent,
+    ]
+    rows.push(numbers([key, "{seen.shots} x {seen.defense}"], figures))
   }
 
   var section = "Players spread, with the estimate that was over the limit of {limit} pairs\n"
   section += aligned(rows)
-  if names.size > players_listed {
-    section += "and {(names.size - players_listed).with_commas()} more\n"
+  if keys.size > keys_listed {
+    section += "and {(keys.size - keys_listed).with_commas()} more\n"
   }
 
   section

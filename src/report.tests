@@ -10,7 +10,7 @@ import ./tables { Rows }
 
 // A letter with a rectangle's rows, which may be `kept`, `taken_back` or sent `again`.
 type Fate = kept | taken_back | again
-data Shipment { player: Text, to: WorkerId, is_away: Bool, rows: Int, fate: Fate }
+data Shipment { key: Text, to: WorkerId, is_away: Bool, rows: Int, fate: Fate }
 
 data Watched {
   input: Rows,
@@ -36,10 +36,10 @@ fn Watched.shipments(self) -> List<Shipment> {
   for letter in @letters {
     :assign(lease, rows) = letter.message else continue
     ticket = Ticket { home: letter.from, lease }
-    player = rows.shots[0].player
-    is_kept = @outcome.grids[player].done.any(each => each.number == lease)
+    key = rows.shots[0].key
+    is_kept = @outcome.grids[key].done.any(each => each.number == lease)
     shipments.push(Shipment {
-      player,
+      key,
       to: letter.to,
       is_away: letter.to != letter.from,
       rows: rows.shots.size + rows.defense.size,
@@ -52,31 +52,28 @@ fn Watched.shipments(self) -> List<Shipment> {
   shipments
 }
 
-fn Watched.size_of(self, player: Str) -> (Int, Int) {
-  (
-    @input.shots.count(row => row.player == player),
-    @input.defense.count(row => row.player == player),
-  )
+fn Watched.size_of(self, key: Str) -> (Int, Int) {
+  (@input.shots.count(row => row.key == key), @input.defense.count(row => row.key == key))
 }
 
-fn Watched.pairs_of(self, player: Str) -> Int { @size_of(player).0 * @size_of(player).1 }
+fn Watched.pairs_of(self, key: Str) -> Int { @size_of(key).0 * @size_of(key).1 }
 
-fn Watched.players(self) -> List<Text> { Set.of(@input.shots.map(row => row.player)).keys() }
+fn Watched.keys(self) -> List<Text> { Set.of(@input.shots.map(row => row.key)).keys() }
 
-fn Watched.player_lines(self) -> List<Text> {
+fn Watched.key_lines(self) -> List<Text> {
   var lines = List<Text>()
-  for name in @players() {
-    loans = @shipments().filter(each => each.player == name and each.fate != :again)
+  for name in @keys() {
+    loans = @shipments().filter(each => each.key == name and each.fate != :again)
     if not loans.any(each => each.is_away) { continue }
     estimates = @events.filter_map(((home, event)) => {
-      :lent(player, lease, estimate) = event else return none
-      if player == name and lease.worker != home { estimate.shots * estimate.defense } else { none }
+      :lent(key, lease, estimate) = event else return none
+      if key == name and lease.worker != home { estimate.shots * estimate.defense } else { none }
     })
 
     expect estimates[0] > @cluster.limit
     (shots, defense) = @size_of(name)
-    reshapes = @events.count(((_, event)) => event is :reshaped(player, _, _) and player == name)
-    parts = @outcome.parts.filter(part => part.pairs[0].shot.player == name)
+    reshapes = @events.count(((_, event)) => event is :reshaped(key, _, _) and key == name)
+    parts = @outcome.parts.filter(part => part.pairs[0].shot.key == name)
     workers = Set.of(parts.map(part => part.worker)).size
     rows_lent = loans.filter(each => each.is_away).sum(each => each.rows)
     lines.push(
@@ -119,7 +116,7 @@ fn Watched.load_lines(self, total: Int) -> List<Text> {
 
     expect made >= kept
     rows = @letters.filter(letter => letter.to == id).sum(rows_sent)
-    at_home = @players().filter(name => @cluster.home_of(name) == id).sum(name => @pairs_of(name))
+    at_home = @keys().filter(name => @cluster.home_of(name) == id).sum(name => @pairs_of(name))
     lines.push("{id} {kept} {made - kept} {rows} {at_home}")
     most_kept = max(most_kept, kept)
     most_at_home = max(most_at_home, at_home)
@@ -178,10 +175,10 @@ fn Watched.fault_lines(self) -> List<Text> {
 
 // Compares the lines without their layout or order, which main.tests checks.
 fn Watched.check_report(self) {
-  pairs = @players().sum(name => @pairs_of(name))
+  pairs = @keys().sum(name => @pairs_of(name))
   summary = "Joined {@input.shots.size} shots and {@input.defense.size} defensive events into "
     + "{pairs} pairs in {@outcome.ticks} ticks."
-  expected = [summary] + @player_lines() + @load_lines(pairs) + @copying_lines() + @fault_lines()
+  expected = [summary] + @key_lines() + @load_lines(pairs) + @copying_lines() + @fault_lines()
   printed = text(@cluster, @outcome).replace(",", "")
   lines =
     printed.lines().filter(line => not line.is_empty()).map(line => line.words().list().join(" "))

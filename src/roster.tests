@@ -15,7 +15,7 @@ fn Roster.receive(edit self, chunk: Int, shots: Str, defense: Str) -> Outbox {
 test "an early lead looks heavy, until the true sizes show who the star is" {
   var roster = new_roster(8)
   out = roster.receive(0, "aaab", "aa")
-  expect roster.players["a"].grid.is_heavy() and not roster.players["b"].grid.is_heavy()
+  expect roster.groups["a"].grid.is_heavy() and not roster.groups["b"].grid.is_heavy()
   expect out.events == [:reshaped("a", Counts { shots: 6, defense: 4 }, 3)]
   expect not roster.is_settled()
 
@@ -23,8 +23,8 @@ test "an early lead looks heavy, until the true sizes show who the star is" {
     :reshaped("b", Counts { shots: 5, defense: 2 }, 2),
     :reshaped("a", Counts { shots: 3, defense: 2 }, 1),
   ]
-  expect roster.players["b"].grid.is_heavy() and not roster.players["a"].grid.is_heavy()
-  expect roster.players["a"].grid.waiting.size == 1
+  expect roster.groups["b"].grid.is_heavy() and not roster.groups["a"].grid.is_heavy()
+  expect roster.groups["a"].grid.waiting.size == 1
   expect roster.is_settled()
 }
 
@@ -32,12 +32,12 @@ test "a repeated batch adds no rows" {
   var roster = new_roster(8)
   _ = roster.receive(1, "aaab", "aa")
   _ = roster.receive(1, "aaab", "aa")
-  expect roster.players["a"].rows.counts() == Counts { shots: 3, defense: 2 }
+  expect roster.groups["a"].rows.counts() == Counts { shots: 3, defense: 2 }
   expect not roster.is_settled()
 }
 
-test "a player who never looks heavy isn't said to be reshaped" {
+test "a key that never looks heavy isn't said to be reshaped" {
   var roster = new_roster(100)
   expect roster.receive(0, "aaabbbbb", "aaaa").events.is_empty()
-  expect roster.players["b"].grid.waiting.is_empty()
+  expect roster.groups["b"].grid.waiting.is_empty()
 }

@@ -6,11 +6,11 @@ import ./protocol { Cluster, WorkerCount }
 import ./simulation { Faults }
 import ./tables { Row, Rows }
 
-// A row for each letter of `players`. Its one cell is its position, so no two rows are alike.
-pub fn numbered(players: Str) -> List<Frozen<Row>> {
+// A row for each letter of `keys`. Its one cell is its position, so no two rows are alike.
+pub fn numbered(keys: Str) -> List<Frozen<Row>> {
   var rows = List<Frozen<Row>>()
-  for letter in players.chars {
-    rows.push(Frozen.of(Row { player: "{letter}", cells: ["{rows.size}"] }))
+  for letter in keys.chars {
+    rows.push(Frozen.of(Row { key: "{letter}", cells: ["{rows.size}"] }))
   }
 
   rows

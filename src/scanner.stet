@@ -1,4 +1,4 @@
-// A worker's first role: it reads its share of the two tables, and sends each row to its player's
+// A worker's first role: it reads its share of the two tables, and sends each row to its key's
 // home. All of its state is on disk, so it carries on where it was after a crash.
 import ./grid { WorkerId }
 import ./protocol { Cluster, Message, Outbox, Tick }
@@ -38,7 +38,7 @@ pub spec fn chunk_start(rows: [Frozen<Row>], number: Int) -> Int {
 }
 
 pub spec fn bound_for(home: Int, rows: [Frozen<Row>], cluster: Cluster) -> [Frozen<Row>] {
-  rows.filter(row => cluster.home_of(row.player) == home)
+  rows.filter(row => cluster.home_of(row.key) == home)
 }
 
 pub fn Scanner.new(cluster: Cluster, take share: Rows) -> Scanner { Scanner { cluster, share } }
@@ -72,8 +72,8 @@ fn sort_by_home(shots: [Frozen<Row>], defense: [Frozen<Row>], cluster: Cluster) 
   }
 
   var by_home = List.filled(cluster.workers, Rows {})
-  for row in shots { by_home[cluster.home_of(row.player)].shots.push(row) }
-  for row in defense { by_home[cluster.home_of(row.player)].defense.push(row) }
+  for row in shots { by_home[cluster.home_of(row.key)].shots.push(row) }
+  for row in defense { by_home[cluster.home_of(row.key)].defense.push(row) }
   by_home
 }
 

@@ -1,6 +1,6 @@
 import ./samples
 
-test "each row goes to its player's home once, and every home hears how much was read" {
+test "each row goes to its key's home once, and every home hears how much was read" {
   share = samples.rows("abcabcabcaaaaaaaaaz", "cba")
   cluster = samples.cluster(5, 10, share)
   var scanner = Scanner.new(cluster, share), out = Outbox { worker: 0 }
@@ -16,8 +16,8 @@ test "each row goes to its player's home once, and every home hears how much was
       }
     }
 
-    expect received.shots == share.shots.filter(row => cluster.home_of(row.player) == home)
-    expect received.defense == share.defense.filter(row => cluster.home_of(row.player) == home)
+    expect received.shots == share.shots.filter(row => cluster.home_of(row.key) == home)
+    expect received.defense == share.defense.filter(row => cluster.home_of(row.key) == home)
     expect heard == share.counts()
   }
 }

@@ -18,7 +18,7 @@ pub data Faults {
 pub data Outcome {
   ticks: Tick,
   parts: List<Part>,       // the joined table
-  grids: Map<Text, Grid>,  // by player
+  grids: Map<Text, Grid>,  // by key
   traffic: Traffic,
   counted: Tally,
 }

@@ -6,16 +6,14 @@ import ./tables { Row }
 
 data Run { outcome: Outcome, events: List<Event> }
 
-fn label(shot: Row, event: Row) -> Text {
-  "{shot.player}{shot.cells[0]} {event.player}{event.cells[0]}"
-}
+fn label(shot: Row, event: Row) -> Text { "{shot.key}{shot.cells[0]} {event.key}{event.cells[0]}" }
 
 // The join as the spec defines it.
 fn nested_loops(input: Rows) -> List<Text> {
   var labels = List<Text>()
   for shot in input.shots {
     for event in input.defense {
-      if shot.player == event.player { labels.push(label(shot, event)) }
+      if shot.key == event.key { labels.push(label(shot, event)) }
     }
   }
 
@@ -29,19 +27,19 @@ fn checked_run(cluster: Cluster, faults: Faults, input: Rows) -> Run {
     expect now < 100_000
     events.extend(out.events)
     for event in out.events {
-      :lent(player, lease, estimate) = event else continue
+      :lent(key, lease, estimate) = event else continue
       ticket = Ticket { home: out.worker, lease: lease.number }
       expect not lent.has(ticket)
-      lent[ticket] = (player, lease)
+      lent[ticket] = (key, lease)
       expect lease.rectangle.pairs() <= cluster.limit
       expect lease.worker == out.worker or estimate.shots * estimate.defense > cluster.limit
     }
 
     for letter in out.letters {
       :assign(number, rows) = letter.message else continue
-      (player, lease) = lent[Ticket { home: letter.from, lease: number }]
+      (key, lease) = lent[Ticket { home: letter.from, lease: number }]
       expect letter.to == lease.worker and rows.counts() == lease.rectangle.sides()
-      expect (rows.shots + rows.defense).all(row => row.player == player)
+      expect (rows.shots + rows.defense).all(row => row.key == key)
     }
   })
 
@@ -50,7 +48,7 @@ fn checked_run(cluster: Cluster, faults: Faults, input: Rows) -> Run {
   Run { outcome, events }
 }
 
-// Player a has 30 shots and 20 defensive events, and b, c and d have a few each.
+// Key a has 30 shots and 20 defensive events, and b, c and d have a few each.
 fn one_star() -> Rows {
   samples.rows("aaabaaac".repeat(5), "aabad".repeat(5) + "aaaaa")
 }
@@ -64,7 +62,7 @@ test "a star's pairs are shared evenly among all the workers" {
   }
 }
 
-test "with a limit that nobody reaches, it's ordinary division by player" {
+test "with a limit that nobody reaches, it's ordinary division by key" {
   input = one_star()
   result = checked_run(samples.cluster(4, 40 * 30, input), Faults {}, input)
   expect result.outcome.parts.map(part => part.pairs.size).sorted() == [25, 600]
@@ -80,7 +78,7 @@ test "work starts before the tables are read, and the grid is reshaped around it
   expect result.events[first_loan..].any(event => event is :reshaped("a", ..))
 }
 
-test "empty tables, and tables with no player in common, have no pairs" {
+test "empty tables, and tables with no key in common, have no pairs" {
   input = samples.rows(each("", "aab"), each("", "cc"))
   expect checked_run(samples.cluster(3, 1, input), Faults {}, input).outcome.parts.is_empty()
 }

@@ -4,8 +4,8 @@ import ./rectangle { Counts, Rectangle }
 
 pub const key_column = "player"
 
-// `cells` holds every column but the player's.
-pub data Row { player: Text, cells: List<Text> }
+// `cells` holds every column but the key's.
+pub data Row { key: Text, cells: List<Text> }
 
 // Rows never change, so all the simulated copies of one share its memory.
 pub data Table { columns: List<Text>, rows: List<Frozen<Row>> }
@@ -16,13 +16,13 @@ pub data Rows { shots: List<Frozen<Row>> = [], defense: List<Frozen<Row>> = [] }
 // A row of the joined table.
 pub data Pair { shot: Frozen<Row>, defense: Frozen<Row> }
 
-pub spec fn Pair.is_match(self) -> Bool { @shot.player == @defense.player }
+pub spec fn Pair.is_match(self) -> Bool { @shot.key == @defense.key }
 
 pub fn Rows.counts(self) -> Counts { Counts { shots: @shots.size, defense: @defense.size } }
 
-// The rows of one player, in their order.
-pub spec fn rows_of(player: Str, rows: [Frozen<Row>]) -> [Frozen<Row>] {
-  rows.filter(row => row.player == player)
+// The rows of one key, in their order.
+pub spec fn rows_of(key: Str, rows: [Frozen<Row>]) -> [Frozen<Row>] {
+  rows.filter(row => row.key == key)
 }
 
 // How many of the rows look just like this one.
@@ -44,7 +44,7 @@ pub spec fn Rows.are_spanned_by(self, area: Rectangle, all: Rows) -> Bool {
     and @defense == all.defense[area.defense.start..area.defense.end]
 }
 
-// Given one player's rows, returns those that a rectangle of that player's pairs needs.
+// Given one key's rows, returns those that a rectangle of that key's pairs needs.
 pub fn Rows.needed_by(self, area: Rectangle) -> Rows {
   require area.is_within(@counts())
 
@@ -72,8 +72,8 @@ pub fn parse(text: Str) -> Table {
   _ = columns.remove(key_at)
   while reader.next() {
     var cells = copy reader.row
-    player = cells.remove(key_at)
-    rows.push(Frozen.of(Row { player, cells }))
+    key = cells.remove(key_at)
+    rows.push(Frozen.of(Row { key, cells }))
   }
 
   Table { columns, rows }
@@ -92,7 +92,7 @@ pub fn joined_header(shots: Table, defense: Table) -> Text {
 pub fn write_pairs<E>(pairs: [Pair], add: fn([u8]) fails E) {
   var writer = new_writer()
   for pair in pairs {
-    writer.write_cell(pair.shot.player)
+    writer.write_cell(pair.shot.key)
     for cell in pair.shot.cells { writer.write_cell(cell) }
     for cell in pair.defense.cells { writer.write_cell(cell) }
     add(writer.take_text())

@@ -5,7 +5,7 @@ import ./protocol { Event, Letter, Outbox }
 // Rows are counted each time that they're sent from one worker to another, even if they're lost.
 pub data Load { pairs_made: Int = 0, rows_sent_to_it: Int = 0 }
 
-pub data PlayerTally {
+pub data KeyTally {
   spread_at: Int? = none,  // the estimated pairs when a rectangle first left home
   reshapes: Int = 0,
   rows_lent: Int = 0,  // the rows of every rectangle that left home
@@ -16,7 +16,7 @@ pub spec data Note { worker: WorkerId, event: Event }
 
 pub type Tally {
   pub readonly loads: List<Load>,
-  pub readonly players: Map<Text, PlayerTally> = Map(),
+  pub readonly by_key: Map<Text, KeyTally> = Map(),
   pub readonly rows_to_homes: Int = 0,
   pub readonly rows_to_joiners: Int = 0,
   pub readonly rows_accepted: Int = 0,  // the rows of the accepted rectangles that left home
@@ -36,12 +36,12 @@ pub type Tally {
     load.rows_sent_to_it
       == @letters.sum(letter => if letter.to == id { rows_copied(letter) } else { 0 })
   }
-  // Each event is counted once, for the right worker or player.
+  // Each event is counted once, for the right worker or key.
   claim every id, load in @loads {
     load.pairs_made == @notes.sum(note => pairs_joined_by(id, note))
   }
-  claim every name: Text {
-    (@players.get(name) else PlayerTally {}).follows_from(name, @notes)
+  claim every key: Text {
+    (@by_key.get(key) else KeyTally {}).follows_from(key, @notes)
   }
   claim @rows_accepted == @notes.sum(note => if note.event is :accepted(_, lease) {
     rows_away(lease, note.worker)
@@ -75,23 +75,22 @@ spec fn rows_away(lease: Lease, home: Int) -> Int {
   }
 }
 
-spec fn PlayerTally.follows_from(self, name: Str, notes: [Note]) -> Bool {
-  @reshapes == notes.count(note => note.event is :reshaped(player, _, _) and player == name)
-    and @rows_lent
-      == notes.sum(note => if note.event is :lent(player, lease, _) and player == name {
-        rows_away(lease, note.worker)
-      } else {
-        0
-      })
-    and @spread_at == first_spread(name, notes)
+spec fn KeyTally.follows_from(self, key: Str, notes: [Note]) -> Bool {
+  @reshapes == notes.count(note => note.event is :reshaped(noted, _, _) and noted == key)
+    and @rows_lent == notes.sum(note => if note.event is :lent(noted, lease, _) and noted == key {
+      rows_away(lease, note.worker)
+    } else {
+      0
+    })
+    and @spread_at == first_spread(key, notes)
 }
 
-// The estimated pairs when one of this player's rectangles first left home.
-spec fn first_spread(name: Str, notes: [Note]) -> Int? {
+// The estimated pairs when one of this key's rectangles first left home.
+spec fn first_spread(key: Str, notes: [Note]) -> Int? {
   last = try notes.last()
-  if first_spread(name, notes[..notes.size - 1]) is some(pairs) { return pairs }
-  :lent(player, lease, estimate) = last.event else return none
-  if player == name and lease.worker != last.worker {
+  if first_spread(key, notes[..notes.size - 1]) is some(pairs) { return pairs }
+  :lent(noted, lease, estimate) = last.event else return none
+  if noted == key and lease.worker != last.worker {
     estimate.shots * estimate.defense
   } else {
     none
@@ -127,11 +126,11 @@ fn Tally.count_letter(edit self, letter: Letter) {
 fn Tally.count_event(edit self, worker: WorkerId, event: Event) {
   @notes = proof_only(@notes + [Note { worker, event }])
   match event {
-    :reshaped(name, _, _) => @players.get_or_insert(name, PlayerTally {}).reshapes += 1
-    :lent(name, lease, estimate) => if lease.worker != worker {
-      edit player = @players.get_or_insert(name, PlayerTally {})
-      if player.spread_at is none { player.spread_at = estimate.pairs() }
-      player.rows_lent += lease.rectangle.sides().rows()
+    :reshaped(key, _, _) => @by_key.get_or_insert(key, KeyTally {}).reshapes += 1
+    :lent(key, lease, estimate) => if lease.worker != worker {
+      edit counted = @by_key.get_or_insert(key, KeyTally {})
+      if counted.spread_at is none { counted.spread_at = estimate.pairs() }
+      counted.rows_lent += lease.rectangle.sides().rows()
     }
     :accepted(_, lease) => if lease.worker != worker {
       @rows_accepted += lease.rectangle.sides().rows()
@@ -151,4 +150,4 @@ pub fn Tally.rows_taken_back(self) -> Int { @rows_lent() - @rows_accepted }
 // The rows that were sent again for the same lease, after a loss or a crash.
 pub fn Tally.rows_resent(self) -> Int { @rows_to_joiners - @rows_lent() }
 
-fn Tally.rows_lent(self) -> Int { @players.values().sum(player => player.rows_lent) }
+fn Tally.rows_lent(self) -> Int { @by_key.values().sum(counted => counted.rows_lent) }

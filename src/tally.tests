@@ -2,7 +2,7 @@ import ./machine { Mishap }
 import ./samples
 import ./simulation { Faults }
 
-// Two workers each start with 6 shots and 3 events of one player, whose grid is two squares of 6
+// Two workers each start with 6 shots and 3 events of one key, whose grid is two squares of 6
 // by 6. The home joins one and lends the other. The mishap befalls the other worker.
 fn tally_of(mishap: machine.MishapKind?, ticks: Int) -> (Tally, WorkerId) {
   input = samples.rows("a".repeat(12), "a".repeat(6))
@@ -20,7 +20,7 @@ test "a calm run copies one share to the home, and one rectangle back" {
   (counted, helper) = tally_of(none, 0)
   expect counted.loads[helper] == Load { pairs_made: 36, rows_sent_to_it: 12 }
   expect counted.loads[1 - helper] == Load { pairs_made: 36, rows_sent_to_it: 9 }
-  expect counted.players["a"] == PlayerTally { spread_at: 72, reshapes: 1, rows_lent: 12 }
+  expect counted.by_key["a"] == KeyTally { spread_at: 72, reshapes: 1, rows_lent: 12 }
   expect (counted.rows_to_homes, counted.rows_accepted) == (9, 12)
   expect (counted.rows_taken_back(), counted.rows_resent()) == (0, 0)
 }

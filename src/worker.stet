@@ -1,5 +1,5 @@
 // The rules that every node follows. All workers are alike, and none is in charge: each one scans a
-// share of the input, is home to some players, and joins rectangles.
+// share of the input, is home to some keys, and joins rectangles.
 import ./grid { WorkerId }
 import ./home { Home }
 import ./joiner { Joiner, Ticket }

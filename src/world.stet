@@ -10,7 +10,7 @@ import ./machine { Machine, Mishap }
 import ./network { Network }
 import ./protocol { Cluster, Letter, Outbox, Tick }
 import ./rectangle { Cell }
-import ./roster { Batch, Player, Roster, defense_of, shots_of }
+import ./roster { Batch, Group, Roster, defense_of, shots_of }
 import ./scanner { bound_for, chunk_of, chunk_start }
 import ./tables { Pair, Row, Rows, copies, rows_of, times_made }
 import ./tally { Tally }
@@ -126,11 +126,11 @@ fn sort_by_receiver(take letters: List<Letter>, workers: Size) -> List<List<Lett
   inboxes
 }
 
-// Every player's grid, by name.
+// Every key's grid.
 pub fn World.grids(self) -> Map<Text, Grid> {
   var grids = Map<Text, Grid>()
   for each in @machines {
-    for name, player in each.worker.home.roster.players { grids[name] = player.grid }
+    for key, group in each.worker.home.roster.groups { grids[key] = group.grid }
   }
 
   grids
@@ -141,7 +141,7 @@ pub spec fn times_joined(pair: Pair, parts: [Part]) -> Int {
   parts.sum(part => times_made(pair, part.pairs))
 }
 
-// Whether each shot is paired once with each event of the same player, and with no other. Rows
+// Whether each shot is paired once with each event of the same key, and with no other. Rows
 // that look alike are still separate, so their pairs are counted.
 pub spec fn is_join_of(parts: [Part], input: Rows) -> Bool {
   every pair: Pair {
@@ -160,7 +160,7 @@ pub fn World.collect(edit self) -> List<Part> {
     invariant identical(@rosters(), (old self).rosters())
     invariant every pair: Pair {
       times_joined(pair, parts)
-        == if pair.is_match() and @cluster.home_of(pair.shot.player) < home {
+        == if pair.is_match() and @cluster.home_of(pair.shot.key) < home {
           @input.ways_to_make(pair)
         } else {
           0
@@ -175,7 +175,7 @@ pub fn World.collect(edit self) -> List<Part> {
 
 // How many times the results that one home accepted should have this pair.
 spec fn World.times_owed(self, home: Int, pair: Pair) -> Int {
-  if pair.is_match() and @cluster.home_of(pair.shot.player) == home {
+  if pair.is_match() and @cluster.home_of(pair.shot.key) == home {
     @input.ways_to_make(pair)
   } else {
     0
@@ -190,74 +190,74 @@ fn World.collect_home(edit self, home: WorkerId, edit parts: List<Part>) {
     times_joined(pair, parts) == times_joined(pair, old parts) + @times_owed(home, pair)
   }
 
-  spec players = @rosters()[home].players
-  names = @machines[home].worker.home.roster.players.keys()
-  for at, name in names {
+  spec groups = @rosters()[home].groups
+  keys = @machines[home].worker.home.roster.groups.keys()
+  for at, key in keys {
     invariant identical(@rosters(), (old self).rosters())
     invariant every pair: Pair {
       times_joined(pair, parts)
-        == times_joined(pair, old parts) + names[..at].sum(each => ways_for(each, players, pair))
+        == times_joined(pair, old parts) + keys[..at].sum(each => ways_for(each, groups, pair))
     }
 
-    @collect_player(home, name, edit parts)
+    @collect_group(home, key, edit parts)
   }
 
   prove every pair: Pair {
-    names.sum(each => ways_for(each, players, pair)) == @times_owed(home, pair)
+    keys.sum(each => ways_for(each, groups, pair)) == @times_owed(home, pair)
   } by {
-    @players_add_up(home, pair)
+    @groups_add_up(home, pair)
   }
 }
 
-fn World.collect_player(edit self, home: WorkerId, name: Str, edit parts: List<Part>) {
+fn World.collect_group(edit self, home: WorkerId, key: Str, edit parts: List<Part>) {
   proved require home < @machines.size
     and @rosters()[home].is_settled()
-    and @rosters()[home].players.has(name)
+    and @rosters()[home].groups.has(key)
 
-  spec player = (old self).rosters()[home].players[name]
+  spec group = (old self).rosters()[home].groups[key]
   claim identical(@rosters(), (old self).rosters())
   claim every pair: Pair {
-    times_joined(pair, parts) == times_joined(pair, old parts) + player.rows.ways_to_make(pair)
+    times_joined(pair, parts) == times_joined(pair, old parts) + group.rows.ways_to_make(pair)
   }
 
-  ledger = @machines[home].worker.home.roster.players[name].grid
+  ledger = @machines[home].worker.home.roster.groups[key].grid
   if not ledger.is_finished() { panic("a home finishes only when all its grids have") }
   done = copy ledger.done
   for at, lease in done {
     invariant identical(@rosters(), (old self).rosters())
     invariant every pair: Pair {
       times_joined(pair, parts)
-        == times_joined(pair, old parts) + done[..at].sum(each => ways_in(each, player.rows, pair))
+        == times_joined(pair, old parts) + done[..at].sum(each => ways_in(each, group.rows, pair))
     }
 
-    part = @collect_lease(home, name, lease)
+    part = @collect_lease(home, key, lease)
     prove every pair: Pair {
-      times_made(pair, part.pairs) == ways_in(lease, player.rows, pair)
+      times_made(pair, part.pairs) == ways_in(lease, group.rows, pair)
     } by {
-      lease_adds_up(part.pairs, lease, player.rows, pair)
+      lease_adds_up(part.pairs, lease, group.rows, pair)
     }
 
     parts.push(part)
   }
 
   prove every pair: Pair {
-    done.sum(each => ways_in(each, player.rows, pair)) == player.rows.ways_to_make(pair)
+    done.sum(each => ways_in(each, group.rows, pair)) == group.rows.ways_to_make(pair)
   } by {
-    leases_add_up(done, player.rows, pair)
+    leases_add_up(done, group.rows, pair)
   }
 }
 
-fn World.collect_lease(edit self, home: WorkerId, _name: Str, lease: Lease) -> Part {
+fn World.collect_lease(edit self, home: WorkerId, _key: Str, lease: Lease) -> Part {
   proved require @rosters().get(home) is some(roster)
-    and roster.players.get(_name) is some(player)
-    and player.grid.done.has(lease)
+    and roster.groups.get(_key) is some(group)
+    and group.grid.done.has(lease)
 
-  // The result of an accepted lease is the pairs of its rectangle, out of its own player's rows.
+  // The result of an accepted lease is the pairs of its rectangle, out of its own key's rows.
   claim identical(@rosters(), (old self).rosters())
   claim result.worker == lease.worker
   claim job.are_pairs_of(
     result.pairs,
-    @rosters()[home].players[_name].rows.needed_by(lease.rectangle),
+    @rosters()[home].groups[_key].rows.needed_by(lease.rectangle),
   )
 
   pairs = @machines[lease.worker].worker.joiner.collect(Ticket { home, lease: lease.number })

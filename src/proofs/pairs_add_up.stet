@@ -1,5 +1,5 @@
 // Why the collected results are the join. Each result has all the pairs of its rectangle, a
-// finished grid's rectangles cover its player once, and each player is at one home.
+// finished grid's rectangles cover its key once, and each key is at one home.
 part of world
 
 spec fn shots_in(lease: Lease, rows: Rows, pair: Pair) -> Int {
@@ -25,9 +25,9 @@ spec fn ways_in(lease: Lease, rows: Rows, pair: Pair) -> Int {
   shots_in(lease, rows, pair) * events_in(lease, rows, pair)
 }
 
-// The ways to make it from one player's rows.
-spec fn ways_for(name: Str, players: Map<Text, Player>, pair: Pair) -> Int {
-  if players.get(name) is some(player) { player.rows.ways_to_make(pair) } else { 0 }
+// The ways to make it from one key's rows.
+spec fn ways_for(key: Str, groups: Map<Text, Group>, pair: Pair) -> Int {
+  if groups.get(key) is some(group) { group.rows.ways_to_make(pair) } else { 0 }
 }
 
 proof fn first_shots_add_up(pairs: [Pair], rows: Rows, shots: Int, pair: Pair) {
@@ -116,24 +116,24 @@ proof fn leases_add_up(leases: [Lease], rows: Rows, pair: Pair) {
   )
 }
 
-proof fn World.players_add_up(self, home: Int, pair: Pair) {
+proof fn World.groups_add_up(self, home: Int, pair: Pair) {
   require 0 <= home < @machines.size, @rosters()[home].is_settled()
 
-  spec players = @rosters()[home].players
-  claim players.keys().sum(name => ways_for(name, players, pair)) == @times_owed(home, pair)
+  spec groups = @rosters()[home].groups
+  claim groups.keys().sum(key => ways_for(key, groups, pair)) == @times_owed(home, pair)
 
   @rows_arrive_once(home, pair.shot)
   @rows_arrive_once(home, pair.defense)
-  one_player_counts(players, pair)
+  one_group_counts(groups, pair)
 }
 
-proof fn one_player_counts(players: Map<Text, Player>, pair: Pair) {
-  require every name, player in players {
-    every row in player.rows.shots + player.rows.defense { row.player == name }
+proof fn one_group_counts(groups: Map<Text, Group>, pair: Pair) {
+  require every key, group in groups {
+    every row in group.rows.shots + group.rows.defense { row.key == key }
   }
 
-  claim players.keys().sum(name => ways_for(name, players, pair))
-    == if pair.is_match() { ways_for(pair.shot.player, players, pair) } else { 0 }
+  claim groups.keys().sum(key => ways_for(key, groups, pair))
+    == if pair.is_match() { ways_for(pair.shot.key, groups, pair) } else { 0 }
 
-  counting.one_term(players.keys(), pair.shot.player, name => ways_for(name, players, pair))
+  counting.one_term(groups.keys(), pair.shot.key, key => ways_for(key, groups, pair))
 }

@@ -2,15 +2,15 @@
 // sizes add up to a table's, they are the whole of that table.
 part of world
 
-// Once a home is settled, it has each input row of its own players once, and no other row.
+// Once a home is settled, it has each input row of its own keys once, and no other row.
 proof fn World.rows_arrive_once(self, home: Int, row: Frozen<Row>) {
   require 0 <= home < @machines.size, @rosters()[home].is_settled()
 
-  spec players = @rosters()[home].players
-  spec belongs = @cluster.home_of(row.player) == home
-  claim copies(row, shots_of(row.player, players))
+  spec groups = @rosters()[home].groups
+  spec belongs = @cluster.home_of(row.key) == home
+  claim copies(row, shots_of(row.key, groups))
     == if belongs { copies(row, @input.shots) } else { 0 }
-  claim copies(row, defense_of(row.player, players))
+  claim copies(row, defense_of(row.key, groups))
     == if belongs { copies(row, @input.defense) } else { 0 }
 
   stored = @rosters()[home].stored
@@ -162,14 +162,14 @@ proof fn batches_add_up(
     rows_in(batch) == bound_for(home, source(batch, table, cluster.workers), cluster)
   }
 
-  claim copies(row, batches.flat_map(batch => rows_of(row.player, rows_in(batch))))
-    == if cluster.home_of(row.player) == home { copies(row, table) } else { 0 }
+  claim copies(row, batches.flat_map(batch => rows_of(row.key, rows_in(batch))))
+    == if cluster.home_of(row.key) == home { copies(row, table) } else { 0 }
 
   chunks_are_the_table(batches, table, cluster.workers, row)
-  counting.copies_in_pieces(row, batches, batch => rows_of(row.player, rows_in(batch)))
+  counting.copies_in_pieces(row, batches, batch => rows_of(row.key, rows_in(batch)))
   prove every batch in batches {
-    copies(row, rows_of(row.player, rows_in(batch)))
-      == if cluster.home_of(row.player) == home {
+    copies(row, rows_of(row.key, rows_in(batch)))
+      == if cluster.home_of(row.key) == home {
         copies(row, source(batch, table, cluster.workers))
       } else {
         0
@@ -180,6 +180,6 @@ proof fn batches_add_up(
 }
 
 proof fn routing_keeps_copies(row: Frozen<Row>, rows: [Frozen<Row>], home: Int, cluster: Cluster) {
-  claim copies(row, rows_of(row.player, bound_for(home, rows, cluster)))
-    == if cluster.home_of(row.player) == home { copies(row, rows) } else { 0 }
+  claim copies(row, rows_of(row.key, bound_for(home, rows, cluster)))
+    == if cluster.home_of(row.key) == home { copies(row, rows) } else { 0 }
 }
