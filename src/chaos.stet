@@ -3,7 +3,7 @@ import random
 import ./machine { Mishap, MishapKind }
 import ./protocol { Cluster, Tick }
 import ./scanner
-import ./tables { Rows }
+import ./tables { Key, Rows }
 
 // A mishap lasts up to this many round trips, so some pass unnoticed and some exhaust a home's
 // patience.
@@ -29,7 +29,7 @@ pub fn schedule(
 }
 
 fn shortest_run(cluster: Cluster, input: Rows) -> Tick {
-  var shots_by_key = Map<Text, Int>()
+  var shots_by_key = Map<Key, Int>()
   for row in input.shots { shots_by_key.increment(row.key) }
   pairs = input.defense.sum(row => shots_by_key.get(row.key) else 0)
   longer_table = max(input.shots.size, input.defense.size)

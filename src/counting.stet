@@ -1,6 +1,6 @@
 // Facts about counting rows, for the proof that each pair appears exactly once. There's no code
 // here.
-import ./tables { Row, copies }
+import ./tables { Key, Row, copies }
 
 // If some stretches of a table lie from `low` to `high` deep over each position, then between them
 // they hold each kind of row from `low` to `high` times as often as the table does. A stretch
@@ -82,7 +82,7 @@ pub proof fn copies_in_pieces<T: Exact>(
 }
 
 // A sum over different keys, in which only one can count.
-pub proof fn one_term(keys: [Text], only: Text, term: fn(Text) -> Int) {
+pub proof fn one_term(keys: [Key], only: Key, term: fn(Key) -> Int) {
   require keys.all_distinct(key => key), every key in keys { key == only or term(key) == 0 }
 
   claim keys.sum(term) == if keys.has(only) { term(only) } else { 0 }

@@ -4,9 +4,9 @@ import ./grid { Lease, WorkerId }
 import ./protocol { Cluster, Outbox, Tick }
 import ./rectangle { Counts }
 import ./roster { Roster }
-import ./tables { Rows }
+import ./tables { Key, Rows }
 
-type Loan { key: Text, lease: Lease, sent_at: Tick }
+type Loan { key: Key, lease: Lease, sent_at: Tick }
 
 // What this home knows of a worker.
 type Peer {
@@ -27,8 +27,8 @@ type Memory {
   peers: List<Peer>,
   // The keys that may have a rectangle to lend. Light ones can only go to this worker, so they
   // have a queue of their own, and don't hold the heavy ones up.
-  light: Deque<Text> = Deque(),
-  heavy: Deque<Text> = Deque(),
+  light: Deque<Key> = Deque(),
+  heavy: Deque<Key> = Deque(),
 }
 
 pub type Home { id: WorkerId, cluster: Cluster, pub readonly roster: Roster, memory: Memory }
@@ -191,12 +191,12 @@ fn Home.ask_about_loans(self, now: Tick, edit out: Outbox) {
   }
 }
 
-fn Home.enqueue(edit self, key: Str) {
+fn Home.enqueue(edit self, key: Key) {
   edit queue = if @is_heavy(key) { @memory.heavy } else { @memory.light }
   queue.push_back(key)
 }
 
-fn Home.is_heavy(self, key: Str) -> Bool { @roster.groups[key].grid.is_heavy() }
+fn Home.is_heavy(self, key: Key) -> Bool { @roster.groups[key].grid.is_heavy() }
 
 // A key whose estimate has crossed the limit is in the other queue by now, so in both of these
 // loops the old entry is just dropped.
@@ -238,7 +238,7 @@ fn Home.least_loaded(self, now: Tick) -> WorkerId? {
 }
 
 // Returns false if none of the key's rectangles is ready.
-fn Home.lend(edit self, key: Str, worker: WorkerId, now: Tick, edit out: Outbox) -> Bool {
+fn Home.lend(edit self, key: Key, worker: WorkerId, now: Tick, edit out: Outbox) -> Bool {
   claim @keeps_grants(old self, out, old out)
 
   // Each new lease is sent once and noted once, with the estimate that it was made on.
@@ -264,7 +264,7 @@ fn Home.send_rows(edit self, number: Int, now: Tick, edit out: Outbox) {
   loan.sent_at = now
 }
 
-fn Home.open_loan(edit self, key: Str, lease: Lease, now: Tick) {
+fn Home.open_loan(edit self, key: Key, lease: Lease, now: Tick) {
   @memory.loans[lease.number] = Loan { key, lease, sent_at: now }
   edit peer = @memory.peers[lease.worker]
   if peer.pairs_lent == 0 { peer.quiet_since = now }

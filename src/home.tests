@@ -78,7 +78,7 @@ test "a silent worker's rectangle is reassigned, and its late result is ignored"
   expect out.letters.map(letter => letter.message) == [:cancel(lost.lease)]
   home.on_finished(lost.lease, edit out)
   home.on_finished(2, edit out)
-  expect home.roster.groups["a"].grid.done.map(lease => lease.number) == [0, 2]
+  expect home.roster.groups[samples.key("a")].grid.done.map(lease => lease.number) == [0, 2]
 }
 
 test "a worker that keeps answering keeps its rectangle" {
@@ -105,7 +105,7 @@ test "a lagging rectangle is cut across its longer side, and shared by the other
   ]
 
   home.on_finished(slow.lease, edit out)
-  expect home.roster.groups["a"].grid.done.size == 1
+  expect home.roster.groups[samples.key("a")].grid.done.size == 1
 }
 
 test "a canceled lease's worker is told, whether it was silent or slow" {

@@ -3,7 +3,7 @@
 import fnv
 import ./grid { Lease, Limit, WorkerId }
 import ./rectangle { Counts }
-import ./tables { Rows }
+import ./tables { Key, Rows }
 
 // A moment of simulated time.
 pub type Tick = Int
@@ -22,9 +22,9 @@ pub data Cluster {
 
 // The worker that ordinary division by key would give all of this key's pairs to. Here it
 // collects the key's rows and keeps the key's grid.
-pub fn Cluster.home_of(self, key: Str) -> WorkerId {
+pub fn Cluster.home_of(self, key: Key) -> WorkerId {
   // FNV's low bits depend only on the low bits of each byte, so the high ones are folded in.
-  hash = fnv.hash_32(key)
+  hash = fnv.hash_32(key.bytes)
   Int(hash ^ (hash >> 16)) % @workers
 }
 
@@ -48,11 +48,11 @@ pub data Letter { from: WorkerId, to: WorkerId, message: Message }
 
 // What a worker tells the simulation for its report. No other worker hears of it.
 pub type Event =
-  | reshaped(key: Text, estimate: Counts, waiting: Size)
-  | lent(key: Text, lease: Lease, estimate: Counts)
-  | accepted(key: Text, lease: Lease)
-  | reassigned(key: Text, lease: Lease)
-  | divided(key: Text, lease: Lease)
+  | reshaped(key: Key, estimate: Counts, waiting: Size)
+  | lent(key: Key, lease: Lease, estimate: Counts)
+  | accepted(key: Key, lease: Lease)
+  | reassigned(key: Key, lease: Lease)
+  | divided(key: Key, lease: Lease)
   | joined(pairs: Int)
   | crashed
   | restarted

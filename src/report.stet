@@ -48,7 +48,7 @@ fn spread_keys(cluster: Cluster, outcome: Outcome) -> Text {
       workers,
       counted.rows_lent,
     ]
-    rows.push(numbers([key, "{seen.shots} x {seen.defense}"], figures))
+    rows.push(numbers([key.label(), "{seen.shots} x {seen.defense}"], figures))
   }
 
   var section = "Players spread, with the estimate that was over the limit of {limit} pairs\n"

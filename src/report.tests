@@ -6,11 +6,11 @@ import ./network { Unreliability }
 import ./protocol { Event, Letter }
 import ./samples
 import ./simulation { Faults }
-import ./tables { Rows }
+import ./tables { Key, Rows }
 
 // A letter with a rectangle's rows, which may be `kept`, `taken_back` or sent `again`.
 type Fate = kept | taken_back | again
-data Shipment { key: Text, to: WorkerId, is_away: Bool, rows: Int, fate: Fate }
+data Shipment { key: Key, to: WorkerId, is_away: Bool, rows: Int, fate: Fate }
 
 data Watched {
   input: Rows,
@@ -52,13 +52,13 @@ fn Watched.shipments(self) -> List<Shipment> {
   shipments
 }
 
-fn Watched.size_of(self, key: Str) -> (Int, Int) {
+fn Watched.size_of(self, key: Key) -> (Int, Int) {
   (@input.shots.count(row => row.key == key), @input.defense.count(row => row.key == key))
 }
 
-fn Watched.pairs_of(self, key: Str) -> Int { @size_of(key).0 * @size_of(key).1 }
+fn Watched.pairs_of(self, key: Key) -> Int { @size_of(key).0 * @size_of(key).1 }
 
-fn Watched.keys(self) -> List<Text> { Set.of(@input.shots.map(row => row.key)).keys() }
+fn Watched.keys(self) -> List<Key> { Set.of(@input.shots.map(row => row.key)).keys() }
 
 fn Watched.key_lines(self) -> List<Text> {
   var lines = List<Text>()
@@ -77,7 +77,7 @@ fn Watched.key_lines(self) -> List<Text> {
     workers = Set.of(parts.map(part => part.worker)).size
     rows_lent = loans.filter(each => each.is_away).sum(each => each.rows)
     lines.push(
-      "{name} {shots} x {defense} {shots * defense} {estimates[0]} {reshapes} {parts.size} {workers} {rows_lent}"
+      "{name.label()} {shots} x {defense} {shots * defense} {estimates[0]} {reshapes} {parts.size} {workers} {rows_lent}"
     )
   }
 

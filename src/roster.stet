@@ -4,7 +4,7 @@ import ./estimate
 import ./grid { Grid, Lease, WorkerId }
 import ./protocol { Cluster, Letter, Outbox }
 import ./rectangle { Counts, no_rows }
-import ./tables { Row, Rows, rows_of }
+import ./tables { Key, Row, Rows, rows_of }
 
 // The rows that share a key. A row's position in `rows` is its position in the grid, so rows are
 // only ever appended.
@@ -19,10 +19,10 @@ pub spec data Batch { scanner: WorkerId, chunk: Int, rows: Rows, scanned: Counts
 pub type Roster {
   pub readonly home: WorkerId,
   pub readonly cluster: Cluster,
-  pub readonly groups: Map<Text, Group> = Map(),
+  pub readonly groups: Map<Key, Group> = Map(),
   batches: Set<(WorkerId, Int)> = Set(),   // those that are stored, by scanner and chunk
   pub readonly scanned: Counts = no_rows,  // the rows, of any home, that those batches stand for
-  stale: Set<Text> = Set(),                // the keys whose grids need revising
+  stale: Set<Key> = Set(),                 // the keys whose grids need revising
   pub readonly next_lease: Size = 0,
   pub readonly grants: ProofOnly<List<Grant>> = proof_only([]),  // by lease number
   pub readonly stored: ProofOnly<List<Batch>> = proof_only([]),
@@ -30,7 +30,7 @@ pub type Roster {
   // No batch is stored twice, and each key has just its own rows of those that were.
   claim every batch in @stored { @batches.has((batch.scanner, batch.chunk)) }
   claim @stored.all_distinct(batch => (batch.scanner, batch.chunk))
-  claim every key: Text {
+  claim every key: Key {
     shots_of(key, @groups) == @stored.flat_map(batch => rows_of(key, batch.rows.shots))
       and defense_of(key, @groups) == @stored.flat_map(batch => rows_of(key, batch.rows.defense))
   }
@@ -70,22 +70,22 @@ spec fn Group.is_up_to_date(self, scanned: Counts, tables: Counts) -> Bool {
     and (scanned != tables or @grid.sizes.estimate == @rows.counts())
 }
 
-pub spec fn shots_of(key: Str, groups: Map<Text, Group>) -> [Frozen<Row>] {
+pub spec fn shots_of(key: Key, groups: Map<Key, Group>) -> [Frozen<Row>] {
   if groups.get(key) is some(group) { group.rows.shots } else { [] }
 }
 
-pub spec fn defense_of(key: Str, groups: Map<Text, Group>) -> [Frozen<Row>] {
+pub spec fn defense_of(key: Key, groups: Map<Key, Group>) -> [Frozen<Row>] {
   if groups.get(key) is some(group) { group.rows.defense } else { [] }
 }
 
 // Whether each of these rows was appended once, to its own key, with the earlier rows left put.
 spec fn has_gained(
-  after: Map<Text, Group>,
-  before: Map<Text, Group>,
+  after: Map<Key, Group>,
+  before: Map<Key, Group>,
   shots: [Frozen<Row>],
   defense: [Frozen<Row>],
 ) -> Bool {
-  every key: Text {
+  every key: Key {
     shots_of(key, after) == shots_of(key, before) + rows_of(key, shots)
       and defense_of(key, after) == defense_of(key, before) + rows_of(key, defense)
   }
@@ -93,8 +93,8 @@ spec fn has_gained(
 
 // Whether the earlier keys still have the same grids, and any others have blank ones.
 spec fn keeps_grids(
-  after: Map<Text, Group>,
-  before: Map<Text, Group>,
+  after: Map<Key, Group>,
+  before: Map<Key, Group>,
   home: WorkerId,
   cluster: Cluster,
 ) -> Bool {
@@ -132,8 +132,8 @@ pub fn Roster.store(edit self, scanner: WorkerId, chunk: Int, rows: Rows, scanne
 }
 
 fn append_rows(
-  edit groups: Map<Text, Group>,
-  edit stale: Set<Text>,
+  edit groups: Map<Key, Group>,
+  edit stale: Set<Key>,
   rows: Rows,
   home: WorkerId,
   cluster: Cluster,
@@ -165,10 +165,10 @@ fn append_rows(
 
 // Whether each key that isn't marked stale wasn't before, and hasn't changed.
 spec fn marks_changes(
-  stale: Set<Text>,
-  stale_before: Set<Text>,
-  after: Map<Text, Group>,
-  before: Map<Text, Group>,
+  stale: Set<Key>,
+  stale_before: Set<Key>,
+  after: Map<Key, Group>,
+  before: Map<Key, Group>,
 ) -> Bool {
   every key, group in after {
     stale.has(key) or (not stale_before.has(key) and identical(before.get(key), some(group)))
@@ -181,7 +181,7 @@ fn Group.new(home: WorkerId, cluster: Cluster) -> Group {
 
 // Reshapes the grid of each key that has new rows, or of every key once the last row is in.
 // Returns those keys.
-pub fn Roster.revise(edit self, edit out: Outbox) -> List<Text> {
+pub fn Roster.revise(edit self, edit out: Outbox) -> List<Key> {
   claim result == (old @stale).keys() and @stale.is_empty()
 
   // The new estimates are scaled from the rows that have really arrived.
@@ -204,7 +204,7 @@ pub fn Roster.revise(edit self, edit out: Outbox) -> List<Text> {
   keys
 }
 
-fn Roster.revise_group(edit self, key: Str, edit out: Outbox) {
+fn Roster.revise_group(edit self, key: Key, edit out: Outbox) {
   edit group = @groups[key]
   sizes = estimate.sizes(group.rows.counts(), @scanned, @cluster.tables)
   rectangles_before = group.grid.waiting.size
@@ -225,7 +225,7 @@ pub fn Roster.is_settled(self) -> Bool {
 }
 
 // Sends a running lease's worker the rows of its rectangle.
-pub fn Roster.send_rows(self, key: Str, number: Int, edit out: Outbox) {
+pub fn Roster.send_rows(self, key: Key, number: Int, edit out: Outbox) {
   claim out.letters.size == (old out.letters).size + 1
   claim out.adds_only(old out, letter => {
     letter.message is :assign(sent, _) and sent == number and keeps_grant(letter, @grants)
@@ -246,7 +246,7 @@ pub spec fn keeps_grant(letter: Letter, grants: [Grant]) -> Bool {
 
 // These four change one key's grid, as the grid's own methods do.
 
-pub fn Roster.lend(edit self, key: Str, worker: WorkerId) -> Lease? {
+pub fn Roster.lend(edit self, key: Key, worker: WorkerId) -> Lease? {
   claim (old @grants).is_prefix_of(@grants)
 
   // Pairs leave their home only if their estimated count exceeds the user's limit.
@@ -262,10 +262,10 @@ pub fn Roster.lend(edit self, key: Str, worker: WorkerId) -> Lease? {
   lease
 }
 
-pub fn Roster.accept(edit self, key: Str, number: Int) -> Lease? {
+pub fn Roster.accept(edit self, key: Key, number: Int) -> Lease? {
   @groups[key].grid.accept(number)
 }
 
-pub fn Roster.take_back(edit self, key: Str, number: Int) { @groups[key].grid.take_back(number) }
+pub fn Roster.take_back(edit self, key: Key, number: Int) { @groups[key].grid.take_back(number) }
 
-pub fn Roster.divide(edit self, key: Str, number: Int) -> Bool { @groups[key].grid.divide(number) }
+pub fn Roster.divide(edit self, key: Key, number: Int) -> Bool { @groups[key].grid.divide(number) }

@@ -4,13 +4,15 @@ import ./machine { Mishap, MishapKind }
 import ./network { Unreliability }
 import ./protocol { Cluster, WorkerCount }
 import ./simulation { Faults }
-import ./tables { Row, Rows }
+import ./tables { Key, Row, Rows }
+
+pub fn key(cell: Str) -> Key { Key.new([cell]) }
 
 // A row for each letter of `keys`. Its one cell is its position, so no two rows are alike.
 pub fn numbered(keys: Str) -> List<Frozen<Row>> {
   var rows = List<Frozen<Row>>()
   for letter in keys.chars {
-    rows.push(Frozen.of(Row { key: "{letter}", cells: ["{rows.size}"] }))
+    rows.push(Frozen.of(Row { key: key("{letter}"), cells: ["{rows.size}"] }))
   }
 
   rows

@@ -4,7 +4,7 @@ import ./grid { Grid }
 import ./machine { Mishap }
 import ./network { Network, Traffic, Unreliability }
 import ./protocol { Cluster, Outbox, Tick }
-import ./tables { Rows }
+import ./tables { Key, Rows }
 import ./tally { Tally }
 import ./world { Part, World }
 
@@ -17,8 +17,8 @@ pub data Faults {
 
 pub data Outcome {
   ticks: Tick,
-  parts: List<Part>,       // the joined table
-  grids: Map<Text, Grid>,  // by key
+  parts: List<Part>,      // the joined table
+  grids: Map<Key, Grid>,  // by key
   traffic: Traffic,
   counted: Tally,
 }

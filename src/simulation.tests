@@ -6,7 +6,9 @@ import ./tables { Row }
 
 data Run { outcome: Outcome, events: List<Event> }
 
-fn label(shot: Row, event: Row) -> Text { "{shot.key}{shot.cells[0]} {event.key}{event.cells[0]}" }
+fn label(shot: Row, event: Row) -> Text {
+  "{shot.key.label()}{shot.cells[0]} {event.key.label()}{event.cells[0]}"
+}
 
 // The join as the spec defines it.
 fn nested_loops(input: Rows) -> List<Text> {
@@ -22,7 +24,7 @@ fn nested_loops(input: Rows) -> List<Text> {
 
 // Runs a join, and checks the rules in NOTES.md at each tick and at the end.
 fn checked_run(cluster: Cluster, faults: Faults, input: Rows) -> Run {
-  var events = List<Event>(), lent = Map<Ticket, (Text, grid.Lease)>()
+  var events = List<Event>(), lent = Map<Ticket, (Key, grid.Lease)>()
   outcome = run(cluster, faults, input, (now, out) => {
     expect now < 100_000
     events.extend(out.events)
@@ -75,7 +77,9 @@ test "work starts before the tables are read, and the grid is reshaped around it
   truth = Counts { shots: 60, defense: 40 }
   first_loan = result.events.find_where(event => event is :lent(..)) else panic("nothing was lent")
   expect result.events[first_loan] is :lent(_, _, estimate) and estimate != truth
-  expect result.events[first_loan..].any(event => event is :reshaped("a", ..))
+  expect result.events[first_loan..].any(
+    event => event is :reshaped(key, _, _) and key == samples.key("a")
+  )
 }
 
 test "empty tables, and tables with no key in common, have no pairs" {
@@ -121,7 +125,7 @@ test "all the workers may crash at once" {
 test "the others take over the rectangles of a worker that stays down" {
   input = samples.rows("a".repeat(30), "a".repeat(20))
   cluster = samples.cluster(4, 25, input)
-  victim = (cluster.home_of("a") + 1) % 4
+  victim = (cluster.home_of(samples.key("a")) + 1) % 4
   faults = Faults { mishaps: [Mishap { kind: :crash, worker: victim, at: 5, ticks: 1000 }] }
   result = checked_run(cluster, faults, input)
   expect result.events.any(event => event is :reassigned(_, lease) and lease.worker == victim)

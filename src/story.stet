@@ -13,13 +13,14 @@ pub fn lines(now: Tick, out: Outbox) -> List<Text> {
 fn describe(event: Event) -> Text? {
   match event {
     :reshaped(key, estimate, waiting) => {
-      "expects {key} to be {estimate.shots} x {estimate.defense}, "
+      "expects {key.label()} to be {estimate.shots} x {estimate.defense}, "
         + "and reshapes what's waiting into {waiting.with_noun("rectangle", "rectangles")}"
     }
-    :lent(key, lease, _) => "lends {key} {place(lease)} to worker {lease.worker}"
-    :accepted(key, lease) => "accepts {key} {place(lease)} from worker {lease.worker}"
-    :reassigned(key, lease) => "takes {key} {place(lease)} from silent worker {lease.worker}"
-    :divided(key, lease) => "divides {key} {place(lease)} of slow worker {lease.worker}"
+    :lent(key, lease, _) => "lends {key.label()} {place(lease)} to worker {lease.worker}"
+    :accepted(key, lease) => "accepts {key.label()} {place(lease)} from worker {lease.worker}"
+    :reassigned(key, lease) =>
+      "takes {key.label()} {place(lease)} from silent worker {lease.worker}"
+    :divided(key, lease) => "divides {key.label()} {place(lease)} of slow worker {lease.worker}"
     :crashed => "crashes"
     :restarted => "restarts"
     :slowed => "slows down"

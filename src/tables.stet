@@ -4,8 +4,34 @@ import ./rectangle { Counts, Rectangle }
 
 pub const key_column = "player"
 
+// A row's cells in the key's columns. They're joined, since a list of them is twice as slow to look
+// up.
+pub type Key { pub readonly bytes: List<u8> }
+
+// No text has this byte, so two keys are equal only if each of their cells is.
+const between_cells: u8 = 0xff
+
+pub fn Key.new(cells: [Str]) -> Key {
+  require not cells.is_empty()
+
+  var bytes = copy cells[0].bytes
+  for cell in cells[1..] {
+    bytes.push(between_cells)
+    bytes.extend(cell)
+  }
+
+  Key { bytes }
+}
+
+fn Key.cells(self) -> List<Str> {
+  @bytes.split(between_cells).map(cell => cell.utf8() else panic("a key is made of texts"))
+}
+
+// How the report and the trace show a key. Different keys may look alike.
+pub fn Key.label(self) -> Text { @cells().join(" / ") }
+
 // `cells` holds every column but the key's.
-pub data Row { key: Text, cells: List<Text> }
+pub data Row { key: Key, cells: List<Text> }
 
 // Rows never change, so all the simulated copies of one share its memory.
 pub data Table { columns: List<Text>, rows: List<Frozen<Row>> }
@@ -21,7 +47,7 @@ pub spec fn Pair.is_match(self) -> Bool { @shot.key == @defense.key }
 pub fn Rows.counts(self) -> Counts { Counts { shots: @shots.size, defense: @defense.size } }
 
 // The rows of one key, in their order.
-pub spec fn rows_of(key: Str, rows: [Frozen<Row>]) -> [Frozen<Row>] {
+pub spec fn rows_of(key: Key, rows: [Frozen<Row>]) -> [Frozen<Row>] {
   rows.filter(row => row.key == key)
 }
 
@@ -72,7 +98,7 @@ pub fn parse(text: Str) -> Table {
   _ = columns.remove(key_at)
   while reader.next() {
     var cells = copy reader.row
-    key = cells.remove(key_at)
+    key = Key.new([cells.remove(key_at)])
     rows.push(Frozen.of(Row { key, cells }))
   }
 
@@ -88,11 +114,13 @@ pub fn joined_header(shots: Table, defense: Table) -> Text {
   writer.take_text()
 }
 
-// Passes the pairs to `add` as lines of the joined table.
+// Passes pairs that share a key to `add`, as lines of the joined table.
 pub fn write_pairs<E>(pairs: [Pair], add: fn([u8]) fails E) {
+  first = pairs.first() else return
+  key_cells = first.shot.key.cells()
   var writer = new_writer()
   for pair in pairs {
-    writer.write_cell(pair.shot.key)
+    for cell in key_cells { writer.write_cell(cell) }
     for cell in pair.shot.cells { writer.write_cell(cell) }
     for cell in pair.defense.cells { writer.write_cell(cell) }
     add(writer.take_text())

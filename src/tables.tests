@@ -1,7 +1,7 @@
 test "the player may be in any column" {
   table_read = parse("zone,player,made\r\nrim,Ada,yes\r\n")
   expect table_read.columns == ["zone", "made"]
-  expect table_read.rows == [Frozen.of(Row { key: "Ada", cells: ["rim", "yes"] })]
+  expect table_read.rows == [Frozen.of(Row { key: Key.new(["Ada"]), cells: ["rim", "yes"] })]
 }
 
 test "a table needs a player column, and rows as long as its header" {
@@ -17,4 +17,15 @@ test "a joined line has the player once, and keeps its quoting" {
   write_pairs([Pair { shot: shots.rows[0], defense: defense.rows[0] }], line => text.extend(line))
   expect text.utf8()
     == "player,shot_game,defense_game,defense_note\n\"Vance, Jr.\",1,2,\"a \"\"big\"\" block\"\n"
+}
+
+test "a key gives back just the cells that it was made of" (first: Text, others: List<Text>) {
+  cells = [first] + others
+  expect Key.new(cells.map(cell => cell[..])).cells().map(cell => "{cell}") == cells
+}
+
+test "keys that look alike are still different" {
+  (one, other) = (Key.new(["x / y", "z"]), Key.new(["x", "y / z"]))
+  expect one.label() == "x / y / z" and other.label() == one.label() and other != one
+  expect Key.new(["", "a"]) != Key.new(["a", ""]) and Key.new(["", ""]).label() == " / "
 }

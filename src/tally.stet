@@ -1,6 +1,7 @@
 // Counts the work, copying and trouble in a run, by watching what the workers send and note.
 import ./grid { Lease, WorkerId }
 import ./protocol { Event, Letter, Outbox }
+import ./tables { Key }
 
 // Rows are counted each time that they're sent from one worker to another, even if they're lost.
 pub data Load { pairs_made: Int = 0, rows_sent_to_it: Int = 0 }
@@ -16,7 +17,7 @@ pub spec data Note { worker: WorkerId, event: Event }
 
 pub type Tally {
   pub readonly loads: List<Load>,
-  pub readonly by_key: Map<Text, KeyTally> = Map(),
+  pub readonly by_key: Map<Key, KeyTally> = Map(),
   pub readonly rows_to_homes: Int = 0,
   pub readonly rows_to_joiners: Int = 0,
   pub readonly rows_accepted: Int = 0,  // the rows of the accepted rectangles that left home
@@ -40,7 +41,7 @@ pub type Tally {
   claim every id, load in @loads {
     load.pairs_made == @notes.sum(note => pairs_joined_by(id, note))
   }
-  claim every key: Text {
+  claim every key: Key {
     (@by_key.get(key) else KeyTally {}).follows_from(key, @notes)
   }
   claim @rows_accepted == @notes.sum(note => if note.event is :accepted(_, lease) {
@@ -75,7 +76,7 @@ spec fn rows_away(lease: Lease, home: Int) -> Int {
   }
 }
 
-spec fn KeyTally.follows_from(self, key: Str, notes: [Note]) -> Bool {
+spec fn KeyTally.follows_from(self, key: Key, notes: [Note]) -> Bool {
   @reshapes == notes.count(note => note.event is :reshaped(noted, _, _) and noted == key)
     and @rows_lent == notes.sum(note => if note.event is :lent(noted, lease, _) and noted == key {
       rows_away(lease, note.worker)
@@ -86,7 +87,7 @@ spec fn KeyTally.follows_from(self, key: Str, notes: [Note]) -> Bool {
 }
 
 // The estimated pairs when one of this key's rectangles first left home.
-spec fn first_spread(key: Str, notes: [Note]) -> Int? {
+spec fn first_spread(key: Key, notes: [Note]) -> Int? {
   last = try notes.last()
   if first_spread(key, notes[..notes.size - 1]) is some(pairs) { return pairs }
   :lent(noted, lease, estimate) = last.event else return none

@@ -7,7 +7,7 @@ import ./simulation { Faults }
 fn tally_of(mishap: machine.MishapKind?, ticks: Int) -> (Tally, WorkerId) {
   input = samples.rows("a".repeat(12), "a".repeat(6))
   cluster = samples.cluster(2, 36, input)
-  helper = 1 - cluster.home_of("a")
+  helper = 1 - cluster.home_of(samples.key("a"))
   var faults = Faults {}
   if mishap is some(kind) {
     faults.mishaps.push(Mishap { kind, worker: helper, at: 4, ticks })
@@ -20,7 +20,7 @@ test "a calm run copies one share to the home, and one rectangle back" {
   (counted, helper) = tally_of(none, 0)
   expect counted.loads[helper] == Load { pairs_made: 36, rows_sent_to_it: 12 }
   expect counted.loads[1 - helper] == Load { pairs_made: 36, rows_sent_to_it: 9 }
-  expect counted.by_key["a"] == KeyTally { spread_at: 72, reshapes: 1, rows_lent: 12 }
+  expect counted.by_key[samples.key("a")] == KeyTally { spread_at: 72, reshapes: 1, rows_lent: 12 }
   expect (counted.rows_to_homes, counted.rows_accepted) == (9, 12)
   expect (counted.rows_taken_back(), counted.rows_resent()) == (0, 0)
 }

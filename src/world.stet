@@ -12,7 +12,7 @@ import ./protocol { Cluster, Letter, Outbox, Tick }
 import ./rectangle { Cell }
 import ./roster { Batch, Group, Roster, defense_of, shots_of }
 import ./scanner { bound_for, chunk_of, chunk_start }
-import ./tables { Pair, Row, Rows, copies, rows_of, times_made }
+import ./tables { Key, Pair, Row, Rows, copies, rows_of, times_made }
 import ./tally { Tally }
 import ./worker { Worker }
 
@@ -127,8 +127,8 @@ fn sort_by_receiver(take letters: List<Letter>, workers: Size) -> List<List<Lett
 }
 
 // Every key's grid.
-pub fn World.grids(self) -> Map<Text, Grid> {
-  var grids = Map<Text, Grid>()
+pub fn World.grids(self) -> Map<Key, Grid> {
+  var grids = Map<Key, Grid>()
   for each in @machines {
     for key, group in each.worker.home.roster.groups { grids[key] = group.grid }
   }
@@ -209,7 +209,7 @@ fn World.collect_home(edit self, home: WorkerId, edit parts: List<Part>) {
   }
 }
 
-fn World.collect_group(edit self, home: WorkerId, key: Str, edit parts: List<Part>) {
+fn World.collect_group(edit self, home: WorkerId, key: Key, edit parts: List<Part>) {
   proved require home < @machines.size
     and @rosters()[home].is_settled()
     and @rosters()[home].groups.has(key)
@@ -247,7 +247,7 @@ fn World.collect_group(edit self, home: WorkerId, key: Str, edit parts: List<Par
   }
 }
 
-fn World.collect_lease(edit self, home: WorkerId, _key: Str, lease: Lease) -> Part {
+fn World.collect_lease(edit self, home: WorkerId, _key: Key, lease: Lease) -> Part {
   proved require @rosters().get(home) is some(roster)
     and roster.groups.get(_key) is some(group)
     and group.grid.done.has(lease)

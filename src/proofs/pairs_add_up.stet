@@ -26,7 +26,7 @@ spec fn ways_in(lease: Lease, rows: Rows, pair: Pair) -> Int {
 }
 
 // The ways to make it from one key's rows.
-spec fn ways_for(key: Str, groups: Map<Text, Group>, pair: Pair) -> Int {
+spec fn ways_for(key: Key, groups: Map<Key, Group>, pair: Pair) -> Int {
   if groups.get(key) is some(group) { group.rows.ways_to_make(pair) } else { 0 }
 }
 
@@ -127,7 +127,7 @@ proof fn World.groups_add_up(self, home: Int, pair: Pair) {
   one_group_counts(groups, pair)
 }
 
-proof fn one_group_counts(groups: Map<Text, Group>, pair: Pair) {
+proof fn one_group_counts(groups: Map<Key, Group>, pair: Pair) {
   require every key, group in groups {
     every row in group.rows.shots + group.rows.defense { row.key == key }
   }
