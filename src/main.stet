@@ -6,6 +6,7 @@ import ./chaos
 import ./grid { Limit }
 import ./network { LossPercent, Percent, Unreliability }
 import ./protocol { Cluster, Delay, Speed, WorkerCount }
+import ./query { Query }
 import ./report
 import ./season { Season }
 import ./simulation { Faults }
@@ -15,7 +16,7 @@ import ./tables { Rows, Table }
 // Joins shots with defensive events on simulated workers, which share the star players' pairs.
 type Command =
   | generate(shots: cli.File, defense: cli.File, Generate)  // make up two lopsided tables
-  | join(shots: cli.File, defense: cli.File, Join)  // join two CSV tables on their player columns
+  | join(shots: cli.File, defense: cli.File, Join)  // join two CSV tables on their key columns
 
 data Generate {
   shot_rows: u32 = 2400,     // rows in the table of shots
@@ -30,8 +31,9 @@ data Generate {
 
 data Join {
   out: cli.File,             // where to write the joined table
+  on: Text?,                 // the key's columns, separated by commas (default: player)
   workers: WorkerCount = 8,  // simulated workers
-  limit: Limit = 5000,       // spread a player whose estimated pairs exceed this
+  limit: Limit = 5000,       // spread a key whose estimated pairs exceed this
   speed: Speed = 200,        // pairs that a worker joins in a tick
   delay: Delay = 3,          // the most ticks that a message takes
   loss: LossPercent = 5,     // percent of messages that are lost
@@ -44,7 +46,7 @@ data Join {
 
 Command is cli.Cli
 Generate is cli.Cli
-Join is cli.Cli { out as "-o --out" }
+Join is cli.Cli { out as "-o --out", on as "--on COLUMNS" }
 
 data BadInput { message: Text }
 
@@ -70,14 +72,23 @@ fn check_different(shots: Path, defense: Path) {
   }
 }
 
-fn read_table(file: cli.File) -> Table {
+fn read_table(file: cli.File, wanted: Query) -> Table {
   text = io.read_text(file.path()) catch e { fail BadInput { message: "{e}" } }
-  tables.parse(text) catch e { fail BadInput { message: "{file.text()}: {e}" } }
+  tables.parse(text, wanted) catch e { fail BadInput { message: "{file.text()}: {e}" } }
 }
 
 fn join(shots_file: cli.File, defense_file: cli.File, options: Join) {
-  shots = read_table(shots_file)
-  defense = read_table(defense_file)
+  wanted = query.parse(options.on) catch e { fail BadInput { message: "{e}" } }
+  shots = read_table(shots_file, wanted)
+  defense = read_table(defense_file, wanted)
+  columns = tables.joined_columns(wanted, shots, defense)
+
+  // A plain join has always let a table have several unnamed columns. See NOTES.md.
+  is_plain = options.on is none
+  if not is_plain and query.first_repeat(columns) is some(column) {
+    fail BadInput { message: "the joined table would have two columns named {column}" }
+  }
+
   out = options.out.path()
   if io.is_same_file(out, shots_file.path()) or io.is_same_file(out, defense_file.path()) {
     fail BadInput { message: "--out is one of the input tables" }
@@ -106,11 +117,11 @@ fn join(shots_file: cli.File, defense_file: cli.File, options: Join) {
   })
 
   io.save_or_print(out, add => {
-    add(tables.joined_header(shots, defense))
+    add(tables.header(columns))
     for part in outcome.parts { tables.write_pairs(part.pairs, add) }
   })
 
-  stream.print(report.text(cluster, outcome))
+  stream.print(report.text(wanted, cluster, outcome))
 }
 
 // Where the trace and the report go.

@@ -111,6 +111,84 @@ test "any two files agree with nested loops" (shots: OddRows, defense: OddRows) 
   check_odd_join(shots, defense)
 }
 
+// The table that a join writes, and what it prints.
+fn joined(shots: Str, defense: Str, options: Str) -> (Text, Text) {
+  write_file("s.csv", shots)
+  write_file("d.csv", defense)
+  result = run_command("join s.csv d.csv --out out {options}")
+  expect result.exit_code == 0
+  (read_file("out") else panic("the file is missing"), result.stdout)
+}
+
+// What a join says as it refuses to run. It may not print or write anything else.
+fn refusal(shots: Str, defense: Str, options: Str) -> Text {
+  write_file("s.csv", shots)
+  write_file("d.csv", defense)
+  result = run_command("join s.csv d.csv --out refused --trace {options}")
+  expect result.exit_code == 2 and result.stdout == "" and read_file("refused") is none
+  result.stderr.trim_prefix("starjoin: ").trim_suffix("\n")
+}
+
+test "--on joins on several columns, wherever each table has them" with scenarios {
+  with_tool(() => {
+    (out, _) = joined(
+      "player,id,game\nAda,1,1\nAda,2,2\nBo,3,1\n",
+      "game,player,action\n2,Ada,block\n2,Bo,steal\n",
+      "--on player,game",
+    )
+    expect out == "player,game,shot_id,defense_action\nAda,2,2,block\n"
+  })
+}
+
+test "keys that look alike don't match, and no player column is needed" with scenarios {
+  with_tool(() => {
+    (out, _) = joined(
+      "name,team,id\nz,x / y,1\ny / z,x,2\n/ z,xy ,3\n",
+      "team,name,id\nx,y / z,9\n",
+      "--on team,name",
+    )
+    expect out == "team,name,shot_id,defense_id\nx,y / z,2,9\n"
+  })
+}
+
+test "the report and the trace show a key's cells, and keep lookalikes apart" with scenarios {
+  with_tool(() => {
+    both = "team,name\n" + "x / y,z\n".repeat(3) + "x,y / z\n".repeat(2)
+    (_, printed) = joined(both, both, "--on team,name --workers 2 --limit 1 --trace {calm}")
+    lines = printed.lines().map(line => line.words().list().join(" "))
+    expect printed.contains(" lends x / y / z [")
+    expect lines.has("Keys spread, with the estimate that was over the limit of 1 pairs")
+    for start in ["team / name shots x events", "x / y / z 3 x 3 9 ", "x / y / z 2 x 2 4 "] {
+      expect lines.count(line => line.starts_with(start)) == 1
+    }
+
+    expect not printed.lower_ascii().contains("player")
+  })
+}
+
+test "a key that's malformed, or that a table lacks, is refused" with scenarios {
+  with_tool(() => {
+    (one, other) = ("player,quarter\nAda,1\n", "player,game\nAda,1\n")
+    expect refusal(one, other, "--on player,quarter")
+      == "d.csv: the first line has no column named quarter"
+    expect refusal(one, other, "--on game") == "s.csv: the first line has no column named game"
+    expect refusal(one, other, each("--on player,", "--on=")) == "--on has a blank column name"
+    expect refusal(one, other, "--on player,player") == "--on names the column player twice"
+  })
+}
+
+test "two columns of one name are refused, but a plain join keeps unnamed ones" with scenarios {
+  with_tool(() => {
+    expect refusal("shot_id,id\n", "shot_id\n", "--on shot_id")
+      == "the joined table would have two columns named shot_id"
+    expect refusal("defense_id\n", "id,defense_id\n", "--on defense_id")
+      == "the joined table would have two columns named defense_id"
+    expect refusal("game,,\n", "game\n", "--on game")
+      == "the joined table would have two columns named shot_"
+    expect joined("player,,\nAda,1,2\n", "player\nAda\n", "").0 == "player,shot_,shot_\nAda,1,2\n"
+  })
+}
+
 test "join says what's wrong with its input, and writes nothing" with scenarios {
   with_tool(() => {
     write_file("keyless", "name,zone\n")

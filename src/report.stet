@@ -1,37 +1,57 @@
 // Words the report of a run's load and copying.
 import unicode { Align }
 import ./protocol { Cluster }
+import ./query { Query }
 import ./simulation { Outcome }
 import ./tally { Tally }
 
 const keys_listed = 10
 
-pub fn text(cluster: Cluster, outcome: Outcome) -> Text {
+// What the report calls a key.
+table KeyWord | title: Str {
+  player      | "Players"
+  key         | "Keys"
+}
+
+fn key_word(wanted: Query) -> KeyWord {
+  if wanted.key_columns == [query.player_column] { :player } else { :key }
+}
+
+pub fn text(wanted: Query, cluster: Cluster, outcome: Outcome) -> Text {
   pairs = outcome.parts.sum(part => part.pairs.size)
   summary = "Joined {cluster.tables.shots.with_commas()} shots and "
     + "{cluster.tables.defense.with_commas()} defensive events into {pairs.with_commas()} pairs, "
     + "in {outcome.ticks.with_commas()} ticks.\n"
   sections = [
     summary,
-    spread_keys(cluster, outcome),
-    load(outcome),
-    copying(cluster, outcome.counted),
+    spread_keys(wanted, cluster, outcome),
+    load(wanted, outcome),
+    copying(wanted, cluster, outcome.counted),
     faults(outcome),
   ]
 
   sections.join("\n")
 }
 
-fn spread_keys(cluster: Cluster, outcome: Outcome) -> Text {
+fn spread_keys(wanted: Query, cluster: Cluster, outcome: Outcome) -> Text {
   keys = outcome.counted.by_key
     .filter_map((key, counted) => counted.spread_at.map(estimate => (key, estimate)))
     .sorted_by(((key, _)) => -outcome.grids[key].sizes.seen.pairs())
+  word = key_word(wanted)
   limit = cluster.limit.with_commas()
-  if keys.is_empty() { return "No player was spread. The limit is {limit} pairs.\n" }
+  if keys.is_empty() {
+    return "No {word.name} was spread. The limit is {limit} pairs.\n"
+  }
 
   var rows: List<List<Text>> = [
     [
-      "player", "shots x events", "pairs", "estimate", "reshapes", "rectangles", "workers",
+      wanted.key_columns.join(" / "),
+      "shots x events",
+      "pairs",
+      "estimate",
+      "reshapes",
+      "rectangles",
+      "workers",
       "rows lent",
     ],
   ]
@@ -51,7 +71,7 @@ fn spread_keys(cluster: Cluster, outcome: Outcome) -> Text {
     rows.push(numbers([key.label(), "{seen.shots} x {seen.defense}"], figures))
   }
 
-  var section = "Players spread, with the estimate that was over the limit of {limit} pairs\n"
+  var section = "{word.title} spread, with the estimate that was over the limit of {limit} pairs\n"
   section += aligned(rows)
   if keys.size > keys_listed {
     section += "and {(keys.size - keys_listed).with_commas()} more\n"
@@ -98,7 +118,7 @@ fn work_by_worker(outcome: Outcome) -> List<Work> {
   lines
 }
 
-fn load(outcome: Outcome) -> Text {
+fn load(wanted: Query, outcome: Outcome) -> Text {
   workers = work_by_worker(outcome)
   var rows: List<List<Text>> = [
     ["worker", "pairs kept", "pairs wasted", "rows sent to it", "pairs if not spread"],
@@ -112,7 +132,7 @@ fn load(outcome: Outcome) -> Text {
   var section = "Load\n" + aligned(rows)
   if kept.sum() > 0 {
     section += "The busiest worker made {busiest_share(kept)} of the table. "
-    section += "Dividing by player alone, one would have made {busiest_share(undivided)}.\n"
+    section += "Dividing by {key_word(wanted).name} alone, one would have made {busiest_share(undivided)}.\n"
   }
 
   section
@@ -123,10 +143,10 @@ fn busiest_share(pairs: [Int]) -> Text {
   "{(100.0 * F64(most) / F64(pairs.sum())).to_fixed(1)}%"
 }
 
-fn copying(cluster: Cluster, counted: Tally) -> Text {
+fn copying(wanted: Query, cluster: Cluster, counted: Tally) -> Text {
   total = counted.rows_to_homes + counted.rows_to_joiners
   var section = "Rows sent between workers\n" + aligned([
-    numbers(["to their players' homes, with resends"], [counted.rows_to_homes]),
+    numbers(["to their {key_word(wanted).name}s' homes, with resends"], [counted.rows_to_homes]),
     numbers(["for rectangles that were kept"], [counted.rows_accepted]),
     numbers(["for rectangles that were taken back"], [counted.rows_taken_back()]),
     numbers(["for rectangles, again after a loss or a crash"], [counted.rows_resent()]),

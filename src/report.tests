@@ -179,7 +179,7 @@ fn Watched.check_report(self) {
   summary = "Joined {@input.shots.size} shots and {@input.defense.size} defensive events into "
     + "{pairs} pairs in {@outcome.ticks} ticks."
   expected = [summary] + @key_lines() + @load_lines(pairs) + @copying_lines() + @fault_lines()
-  printed = text(@cluster, @outcome).replace(",", "")
+  printed = text(Query {}, @cluster, @outcome).replace(",", "")
   lines =
     printed.lines().filter(line => not line.is_empty()).map(line => line.words().list().join(" "))
   expect lines.sorted() == expected.sorted()

@@ -1,8 +1,7 @@
 // The two input tables and the joined one, and their form as CSV.
 import csv
+import ./query { Query }
 import ./rectangle { Counts, Rectangle }
-
-pub const key_column = "player"
 
 // A row's cells in the key's columns. They're joined, since a list of them is twice as slow to look
 // up.
@@ -85,32 +84,44 @@ pub fn Rows.needed_by(self, area: Rectangle) -> Rows {
   }
 }
 
-pub data NoKeyColumn {}
+pub type BadTable = no_column(Text)
 
-NoKeyColumn is Shown {
-  fn text(self) -> LogLine { "the first line has no column named player" }
+BadTable is Shown {
+  fn text(self) -> LogLine {
+    match self {
+      :no_column(column) => "the first line has no column named {column}"
+    }
+  }
 }
 
-pub fn parse(text: Str) -> Table {
+pub fn parse(text: Str, wanted: Query) -> Table {
   var reader = csv.named_reader(text, ',')
-  key_at = reader.names.find(key_column) else fail NoKeyColumn {}
-  var columns = copy reader.names, rows = List<Frozen<Row>>()
-  _ = columns.remove(key_at)
+  names = copy reader.names
+  key_places = wanted.key_columns.map(column => place_of(column, names))
+  other_places = List.filled_by(names.size, at => at).filter(at => not key_places.has(at))
+  var rows = List<Frozen<Row>>()
   while reader.next() {
-    var cells = copy reader.row
-    key = Key.new([cells.remove(key_at)])
-    rows.push(Frozen.of(Row { key, cells }))
+    key = Key.new(key_places.map(at => reader.row[at][..]))
+    rows.push(Frozen.of(Row { key, cells: other_places.map(at => reader.row[at]) }))
   }
 
-  Table { columns, rows }
+  Table { columns: other_places.map(at => names[at]), rows }
 }
 
-// The first line of the joined table. The prefixes keep the two tables' columns apart.
-pub fn joined_header(shots: Table, defense: Table) -> Text {
+fn place_of(column: Str, names: [Text]) -> Size {
+  names.find(column) else fail BadTable.no_column(column)
+}
+
+// The joined table's columns. The prefixes keep the two tables' own apart.
+pub fn joined_columns(wanted: Query, shots: Table, defense: Table) -> List<Text> {
+  wanted.key_columns
+    + shots.columns.map(column => "shot_{column}")
+    + defense.columns.map(column => "defense_{column}")
+}
+
+pub fn header(columns: [Text]) -> Text {
   var writer = new_writer()
-  writer.write_cell(key_column)
-  for column in shots.columns { writer.write_cell("shot_{column}") }
-  for column in defense.columns { writer.write_cell("defense_{column}") }
+  for column in columns { writer.write_cell(column) }
   writer.take_text()
 }
 
