@@ -1,9 +1,9 @@
 // A worker's second role: it joins the rectangles that homes lend it, oldest first. A result stays
 // on this worker's disk, and is part of the joined table only if its home accepts it.
 import ./grid { WorkerId }
-import ./job { Job }
+import ./job { Job, Output }
 import ./protocol { Cluster, Letter, Outbox, Tick }
-import ./tables { Pair, Rows }
+import ./tables { Rows }
 
 // Each home numbers its own leases.
 pub data Ticket { home: WorkerId, lease: Int }
@@ -17,23 +17,25 @@ type Memory {
 }
 
 pub type Joiner {
-  cluster: Cluster,
-  saved: Map<Ticket, List<Pair>> = Map(),
+  pub readonly cluster: Cluster,
+  saved: Map<Ticket, Output> = Map(),
   memory: Memory = Memory {},
   // For proofs: the rows that came with each ticket.
   pub readonly assigned: ProofOnly<SpecMap<Ticket, Rows>> = proof_only(SpecMap()),
 }
-  // Each job is on its own ticket's rows, and each saved result is all of their pairs.
-  claim every ticket, current in @memory.jobs { @assigned.get(ticket) == current.rows }
-  claim every ticket, pairs in @saved {
-    @assigned.get(ticket) is some(rows) and job.are_pairs_of(pairs, rows)
+  // Each job is on its own ticket's rows, and each saved result is all of their pairs that fit.
+  claim every ticket, current in @memory.jobs {
+    @assigned.get(ticket) == current.rows and current.window == @cluster.window
+  }
+  claim every ticket, output in @saved {
+    @assigned.get(ticket) is some(rows) and output.is_from(rows, @cluster.window)
   }
   // Saved work is never done again.
   claim every ticket, _ in @saved { not @memory.jobs.has(ticket) }
 
-// The pairs that it has made and still has, whether saved or not.
-pub spec fn Joiner.pairs_held(self) -> Int {
-  @saved.values().sum(pairs => pairs.size) + @memory.jobs.values().sum(each => each.pairs.size)
+// The pairs that it has compared for the work that it still has, whether saved or not.
+pub spec fn Joiner.pairs_compared(self) -> Int {
+  @saved.values().sum(each => each.compared) + @memory.jobs.values().sum(each => each.compared)
 }
 
 // Whether a letter is an answer about a lease, which says "finished" only of a result that's saved.
@@ -57,7 +59,7 @@ pub fn Joiner.on_assign(edit self, ticket: Ticket, rows: Rows) {
     or identical(@assigned, (old @assigned).with_entry(ticket, rows))
 
   if @saved.has(ticket) or @memory.jobs.has(ticket) { return }
-  @memory.jobs[ticket] = Job.new(rows)
+  @memory.jobs[ticket] = Job.new(rows, @cluster.window)
   @memory.queue.push_back(ticket)
   @assigned = proof_only(@assigned.with_entry(ticket, rows))
 }
@@ -78,21 +80,21 @@ pub fn Joiner.on_ask(self, ticket: Ticket, edit out: Outbox) {
 // Its ticket is left in the queue, and skipped when it reaches the front.
 pub fn Joiner.on_cancel(edit self, ticket: Ticket) { _ = @memory.jobs.swap_remove(ticket) }
 
-// Takes one turn, and returns the number of pairs that it made.
+// Takes one turn, and returns the number of pairs that it compared.
 pub fn Joiner.work(edit self, now: Tick, edit out: Outbox) -> Int {
   claim out.adds_only(old out, letter => @is_true_answer(letter))
   claim every ticket, _ in old @saved { @saved.has(ticket) }
-  claim result == @pairs_held() - (old self).pairs_held() and 0 <= result <= @cluster.speed
+  claim result == @pairs_compared() - (old self).pairs_compared() and 0 <= result <= @cluster.speed
 
   if @memory.last_turn is some(last) { @memory.ticks_per_turn = now - last }
   @memory.last_turn = now
 
-  var made = 0
-  while made < @cluster.speed and @memory.queue.pop_front() is some(ticket) {
+  var compared = 0
+  while compared < @cluster.speed and @memory.queue.pop_front() is some(ticket) {
     var current = @memory.jobs.swap_remove(ticket) else continue
-    made += current.advance(@cluster.speed - made)
+    compared += current.advance(@cluster.speed - compared)
     if current.pairs_left() == 0 {
-      @saved[ticket] = current.pairs
+      @saved[ticket] = Output { compared: current.compared, pairs: current.pairs }
       out.send(ticket.home, :finished(ticket.lease))
     } else {
       @memory.jobs[ticket] = current
@@ -100,12 +102,12 @@ pub fn Joiner.work(edit self, now: Tick, edit out: Outbox) -> Int {
     }
   }
 
-  made
+  compared
 }
 
 // Hands over a saved result, once the join has ended.
-pub fn Joiner.collect(edit self, ticket: Ticket) -> List<Pair> {
-  claim @assigned.get(ticket) is some(rows) and job.are_pairs_of(result, rows)
+pub fn Joiner.collect(edit self, ticket: Ticket) -> Output {
+  claim @assigned.get(ticket) is some(rows) and result.is_from(rows, @cluster.window)
 
   @saved.swap_remove(ticket) else panic("an accepted result is saved, and is collected once")
 }

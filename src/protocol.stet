@@ -4,6 +4,7 @@ import fnv
 import ./grid { Lease, Limit, WorkerId }
 import ./rectangle { Counts }
 import ./tables { Key, Rows }
+import ./window { Window }
 
 // A moment of simulated time.
 pub type Tick = Int
@@ -15,9 +16,10 @@ pub type Delay = u16 where it >= 1
 pub data Cluster {
   workers: WorkerCount,
   limit: Limit,
-  speed: Speed,    // the pairs that a worker joins in one turn
+  speed: Speed,    // the pairs that a worker compares in one turn
   delay: Delay,    // the most ticks that a message takes
   tables: Counts,  // the rows in each whole table
+  window: Window? = none,
 }
 
 // The worker that ordinary division by key would give all of this key's pairs to. Here it
@@ -28,7 +30,7 @@ pub fn Cluster.home_of(self, key: Key) -> WorkerId {
   Int(hash ^ (hash >> 16)) % @workers
 }
 
-// The turns that it takes to join so many pairs. A healthy worker has a turn at every tick.
+// The turns that it takes to compare so many pairs. A healthy worker has a turn at every tick.
 pub fn Cluster.turns_for(self, pairs: Int) -> Int { pairs.ceil_div(@speed) }
 
 // An answer that takes longer than this has been lost.
@@ -53,7 +55,7 @@ pub type Event =
   | accepted(key: Key, lease: Lease)
   | reassigned(key: Key, lease: Lease)
   | divided(key: Key, lease: Lease)
-  | joined(pairs: Int)
+  | compared(pairs: Int)
   | crashed
   | restarted
   | slowed
@@ -77,5 +79,5 @@ pub spec fn Outbox.adds_only(self, before: Outbox, is_allowed: fn(Letter) -> Boo
 }
 
 pub spec fn Outbox.pairs_noted(self) -> Int {
-  @events.sum(event => if event is :joined(pairs) { pairs } else { 0 })
+  @events.sum(event => if event is :compared(pairs) { pairs } else { 0 })
 }

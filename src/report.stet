@@ -17,6 +17,16 @@ fn key_word(wanted: Query) -> KeyWord {
   if wanted.key_columns == [query.player_column] { :player } else { :key }
 }
 
+// Without a window, each pair that's compared is a row of the table. With one, few may be.
+table Unit    | in_full: Str     | whole: Str {
+  pairs       | "pairs"          | "the table"
+  comparisons | "pairs compared" | "the comparisons"
+}
+
+fn unit_of(cluster: Cluster) -> Unit {
+  if cluster.window is none { :pairs } else { :comparisons }
+}
+
 pub fn text(wanted: Query, cluster: Cluster, outcome: Outcome) -> Text {
   pairs = outcome.parts.sum(part => part.pairs.size)
   summary = "Joined {cluster.tables.shots.with_commas()} shots and "
@@ -25,7 +35,7 @@ pub fn text(wanted: Query, cluster: Cluster, outcome: Outcome) -> Text {
   sections = [
     summary,
     spread_keys(wanted, cluster, outcome),
-    load(wanted, outcome),
+    load(wanted, cluster, outcome),
     copying(wanted, cluster, outcome.counted),
     faults(outcome),
   ]
@@ -38,16 +48,15 @@ fn spread_keys(wanted: Query, cluster: Cluster, outcome: Outcome) -> Text {
     .filter_map((key, counted) => counted.spread_at.map(estimate => (key, estimate)))
     .sorted_by(((key, _)) => -outcome.grids[key].sizes.seen.pairs())
   word = key_word(wanted)
-  limit = cluster.limit.with_commas()
-  if keys.is_empty() {
-    return "No {word.name} was spread. The limit is {limit} pairs.\n"
-  }
+  unit = unit_of(cluster)
+  limit = "{cluster.limit.with_commas()} {unit.in_full}"
+  if keys.is_empty() { return "No {word.name} was spread. The limit is {limit}.\n" }
 
   var rows: List<List<Text>> = [
     [
       wanted.key_columns.join(" / "),
       "shots x events",
-      "pairs",
+      unit.in_full,
       "estimate",
       "reshapes",
       "rectangles",
@@ -71,7 +80,7 @@ fn spread_keys(wanted: Query, cluster: Cluster, outcome: Outcome) -> Text {
     rows.push(numbers([key.label(), "{seen.shots} x {seen.defense}"], figures))
   }
 
-  var section = "{word.title} spread, with the estimate that was over the limit of {limit} pairs\n"
+  var section = "{word.title} spread, with the estimate that was over the limit of {limit}\n"
   section += aligned(rows)
   if keys.size > keys_listed {
     section += "and {(keys.size - keys_listed).with_commas()} more\n"
@@ -86,8 +95,8 @@ data Work { kept: Int, wasted: Int, rows_sent_to_it: Int, if_not_spread: Int }
 fn work_by_worker(outcome: Outcome) -> List<Work> {
   claim result.size == outcome.counted.loads.size
   claim every id, work in result {
-    work.kept == outcome.parts.sum(part => if part.worker == id { part.pairs.size } else { 0 })
-      and work.kept + work.wasted == outcome.counted.loads[id].pairs_made
+    work.kept == outcome.parts.sum(part => if part.worker == id { part.compared } else { 0 })
+      and work.kept + work.wasted == outcome.counted.loads[id].pairs_compared
       and work.rows_sent_to_it == outcome.counted.loads[id].rows_sent_to_it
       and work.if_not_spread == outcome.grids.values().sum(ledger => if ledger.home == id {
         ledger.sizes.seen.shots * ledger.sizes.seen.defense
@@ -96,19 +105,19 @@ fn work_by_worker(outcome: Outcome) -> List<Work> {
       })
   }
 
-  // Each row of the joined table is credited to one worker.
-  claim result.sum(work => work.kept) == outcome.parts.sum(part => part.pairs.size)
+  // Each pair that was compared for the joined table is credited to one worker.
+  claim result.sum(work => work.kept) == outcome.parts.sum(part => part.compared)
 
   var lines = outcome.counted.loads.map(worker => Work {
     kept: 0,
-    wasted: worker.pairs_made,
+    wasted: worker.pairs_compared,
     rows_sent_to_it: worker.rows_sent_to_it,
     if_not_spread: 0,
   })
 
   for part in outcome.parts {
-    lines[part.worker].kept += part.pairs.size
-    lines[part.worker].wasted -= part.pairs.size
+    lines[part.worker].kept += part.compared
+    lines[part.worker].wasted -= part.compared
   }
 
   for _, ledger in outcome.grids {
@@ -118,10 +127,17 @@ fn work_by_worker(outcome: Outcome) -> List<Work> {
   lines
 }
 
-fn load(wanted: Query, outcome: Outcome) -> Text {
+fn load(wanted: Query, cluster: Cluster, outcome: Outcome) -> Text {
   workers = work_by_worker(outcome)
+  unit = unit_of(cluster)
   var rows: List<List<Text>> = [
-    ["worker", "pairs kept", "pairs wasted", "rows sent to it", "pairs if not spread"],
+    [
+      "worker",
+      "{unit.name} kept",
+      "{unit.name} wasted",
+      "rows sent to it",
+      "{unit.name} if not spread",
+    ],
   ]
   for id, work in workers {
     rows.push(numbers(["{id}"], [work.kept, work.wasted, work.rows_sent_to_it, work.if_not_spread]))
@@ -131,7 +147,7 @@ fn load(wanted: Query, outcome: Outcome) -> Text {
   undivided = workers.map(work => work.if_not_spread)
   var section = "Load\n" + aligned(rows)
   if kept.sum() > 0 {
-    section += "The busiest worker made {busiest_share(kept)} of the table. "
+    section += "The busiest worker made {busiest_share(kept)} of {unit.whole}. "
     section += "Dividing by {key_word(wanted).name} alone, one would have made {busiest_share(undivided)}.\n"
   }
 

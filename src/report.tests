@@ -7,10 +7,11 @@ import ./protocol { Event, Letter }
 import ./samples
 import ./simulation { Faults }
 import ./tables { Key, Rows }
+import ./window { Window }
 
 // A letter with a rectangle's rows, which may be `kept`, `taken_back` or sent `again`.
 type Fate = kept | taken_back | again
-data Shipment { key: Key, to: WorkerId, is_away: Bool, rows: Int, fate: Fate }
+data Shipment { key: Key, to: WorkerId, is_away: Bool, rows: Int, pairs: Int, fate: Fate }
 
 data Watched {
   input: Rows,
@@ -43,6 +44,7 @@ fn Watched.shipments(self) -> List<Shipment> {
       to: letter.to,
       is_away: letter.to != letter.from,
       rows: rows.shots.size + rows.defense.size,
+      pairs: rows.shots.size * rows.defense.size,
       fate: if sent.has(ticket) { :again } else if is_kept { :kept } else { :taken_back },
     })
 
@@ -60,6 +62,12 @@ fn Watched.pairs_of(self, key: Key) -> Int { @size_of(key).0 * @size_of(key).1 }
 
 fn Watched.keys(self) -> List<Key> { Set.of(@input.shots.map(row => row.key)).keys() }
 
+fn Watched.kept(self) -> List<Shipment> { @shipments().filter(each => each.fate == :kept) }
+
+fn Watched.wording(self, plain: Str, with_window: Str) -> Text {
+  if @cluster.window is none { plain } else { with_window }
+}
+
 fn Watched.key_lines(self) -> List<Text> {
   var lines = List<Text>()
   for name in @keys() {
@@ -73,21 +81,22 @@ fn Watched.key_lines(self) -> List<Text> {
     expect estimates[0] > @cluster.limit
     (shots, defense) = @size_of(name)
     reshapes = @events.count(((_, event)) => event is :reshaped(key, _, _) and key == name)
-    parts = @outcome.parts.filter(part => part.pairs[0].shot.key == name)
-    workers = Set.of(parts.map(part => part.worker)).size
+    parts = @kept().filter(each => each.key == name)
+    workers = Set.of(parts.map(part => part.to)).size
     rows_lent = loans.filter(each => each.is_away).sum(each => each.rows)
     lines.push(
       "{name.label()} {shots} x {defense} {shots * defense} {estimates[0]} {reshapes} {parts.size} {workers} {rows_lent}"
     )
   }
 
+  unit = @wording("pairs", "pairs compared")
   if lines.is_empty() {
-    return ["No player was spread. The limit is {@cluster.limit} pairs."]
+    return ["No player was spread. The limit is {@cluster.limit} {unit}."]
   }
 
   lines + [
-    "Players spread with the estimate that was over the limit of {@cluster.limit} pairs",
-    "player shots x events pairs estimate reshapes rectangles workers rows lent",
+    "Players spread with the estimate that was over the limit of {@cluster.limit} {unit}",
+    "player shots x events {unit} estimate reshapes rectangles workers rows lent",
   ]
 }
 
@@ -101,14 +110,16 @@ fn rows_sent(letter: Letter) -> Int {
 }
 
 fn Watched.load_lines(self, total: Int) -> List<Text> {
+  unit = @wording("pairs", "comparisons")
   var lines: List<Text> = [
     "Load",
-    "worker pairs kept pairs wasted rows sent to it pairs if not spread",
+    "worker {unit} kept {unit} wasted rows sent to it {unit} if not spread",
   ]
   var most_kept = 0, most_at_home = 0
   for id in 0..@cluster.workers {
-    kept = @outcome.parts.filter(part => part.worker == id).sum(part => part.pairs.size)
-    made = @events.sum(((worker, event)) => if worker == id and event is :joined(pairs) {
+    kept = @kept().filter(each => each.to == id).sum(each => each.pairs)
+    expect kept == @outcome.parts.filter(part => part.worker == id).sum(part => part.compared)
+    made = @events.sum(((worker, event)) => if worker == id and event is :compared(pairs) {
       pairs
     } else {
       0
@@ -123,8 +134,9 @@ fn Watched.load_lines(self, total: Int) -> List<Text> {
   }
 
   if total > 0 {
+    whole = @wording("table", "comparisons")
     lines.push(
-      "The busiest worker made {ratio(100 * most_kept, total, 1)}% of the table. "
+      "The busiest worker made {ratio(100 * most_kept, total, 1)}% of the {whole}. "
         + "Dividing by player alone one would have made {ratio(100 * most_at_home, total, 1)}%."
     )
   }
@@ -176,8 +188,14 @@ fn Watched.fault_lines(self) -> List<Text> {
 // Compares the lines without their layout or order, which main.tests checks.
 fn Watched.check_report(self) {
   pairs = @keys().sum(name => @pairs_of(name))
+  matched = if @cluster.window is none {
+    pairs
+  } else {
+    @outcome.parts.sum(part => part.pairs.size)
+  }
+
   summary = "Joined {@input.shots.size} shots and {@input.defense.size} defensive events into "
-    + "{pairs} pairs in {@outcome.ticks} ticks."
+    + "{matched} pairs in {@outcome.ticks} ticks."
   expected = [summary] + @key_lines() + @load_lines(pairs) + @copying_lines() + @fault_lines()
   printed = text(Query {}, @cluster, @outcome).replace(",", "")
   lines =
@@ -188,13 +206,17 @@ fn Watched.check_report(self) {
 test "any run's report agrees with what was sent and joined" (trial: samples.Trial) {
   set_time_limit(120s)
   input = trial.input()
-  watch(trial.setup.cluster(input), trial.faults(), input).check_report()
+  watch(trial.cluster(), trial.faults(), input).check_report()
 }
 
 test "so does the report of a run with every kind of trouble" {
   set_time_limit(120s)
   input = samples.rows("aaabaaac".repeat(5), "aabad".repeat(5) + "bbbbb")
-  cluster = samples.cluster(4, 40, input)
+  cluster = Cluster {
+    ..samples.cluster(4, 40, input),
+    window: each(none, Window { low: -3, high: 0 }),
+  }
+
   var fates = Set<Fate>(), divided = 0, reassigned = 0
   for seed in 0..8 {
     mishaps = chaos.schedule(cluster, input, 3, 4, seed)

@@ -5,14 +5,17 @@ import ./network { Unreliability }
 import ./protocol { Cluster, WorkerCount }
 import ./simulation { Faults }
 import ./tables { Key, Row, Rows }
+import ./window { Value, Window }
 
 pub fn key(cell: Str) -> Key { Key.new([cell]) }
 
-// A row for each letter of `keys`. Its one cell is its position, so no two rows are alike.
+// A row for each letter of `keys`. Its one cell is its position, so no two rows are alike. Its
+// value is its position too, but every seventh is blank.
 pub fn numbered(keys: Str) -> List<Frozen<Row>> {
   var rows = List<Frozen<Row>>()
   for letter in keys.chars {
-    rows.push(Frozen.of(Row { key: key("{letter}"), cells: ["{rows.size}"] }))
+    value: Value? = if rows.size % 7 == 6 { none } else { rows.size }
+    rows.push(Frozen.of(Row { key: key("{letter}"), cells: ["{rows.size}"], window_value: value }))
   }
 
   rows
@@ -49,10 +52,24 @@ type Trouble { kind: MishapKind, worker: u8, at: Int, ticks: Int }
 
 type Troubles = List<Trouble> where it.size <= 8
 
+type Reach { low: Int, width: Int } where -20 <= low <= 20, 0 <= width <= 20
+
 // All that a test needs for one generated run.
-pub type Trial { shots: Streaks, defense: Streaks, pub setup: Setup, troubles: Troubles, seed: Int }
+pub type Trial {
+  shots: Streaks,
+  defense: Streaks,
+  setup: Setup,
+  reach: Reach?,
+  troubles: Troubles,
+  seed: Int,
+}
 
 pub fn Trial.input(self) -> Rows { rows(letters(@shots), letters(@defense)) }
+
+pub fn Trial.cluster(self) -> Cluster {
+  within = @reach.map(reach => Window { low: reach.low, high: reach.low + reach.width })
+  Cluster { ..@setup.cluster(@input()), window: within }
+}
 
 fn letters(streaks: Streaks) -> Text {
   streaks.map(((name, length)) => name.name.repeat(length)).join("")

@@ -33,7 +33,7 @@ pub fn run<E>(
   require cluster.tables == input.counts()
 
   // Whatever goes wrong, every matching pair of input rows appears exactly once, and no other does.
-  claim if succeeds { world.is_join_of(result.parts, input) }
+  claim if succeeds { world.is_join_of(result.parts, input, cluster.window) }
 
   wires = Network.new(cluster.delay, faults.network, random.new(faults.seed))
   mishaps = faults.mishaps.group_by(mishap => (mishap.at, mishap.worker))

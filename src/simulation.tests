@@ -3,6 +3,7 @@ import ./protocol { Event }
 import ./rectangle { Counts }
 import ./samples
 import ./tables { Row }
+import ./window { Window }
 
 data Run { outcome: Outcome, events: List<Event> }
 
@@ -10,12 +11,19 @@ fn label(shot: Row, event: Row) -> Text {
   "{shot.key.label()}{shot.cells[0]} {event.key.label()}{event.cells[0]}"
 }
 
+fn is_partner(shot: Row, event: Row, within: Window?) -> Bool {
+  if shot.key != event.key { return false }
+  bounds = within else return true
+  (some(shot_value), some(event_value)) = (shot.window_value, event.window_value) else return false
+  event_value - shot_value >= bounds.low and event_value - shot_value <= bounds.high
+}
+
 // The join as the spec defines it.
-fn nested_loops(input: Rows) -> List<Text> {
+fn nested_loops(input: Rows, within: Window?) -> List<Text> {
   var labels = List<Text>()
   for shot in input.shots {
     for event in input.defense {
-      if shot.key == event.key { labels.push(label(shot, event)) }
+      if is_partner(shot, event, within) { labels.push(label(shot, event)) }
     }
   }
 
@@ -46,7 +54,7 @@ fn checked_run(cluster: Cluster, faults: Faults, input: Rows) -> Run {
   })
 
   joined = outcome.parts.flat_map(part => part.pairs.map(pair => label(pair.shot, pair.defense)))
-  expect joined.sorted() == nested_loops(input)
+  expect joined.sorted() == nested_loops(input, cluster.window)
   Run { outcome, events }
 }
 
@@ -80,6 +88,21 @@ test "work starts before the tables are read, and the grid is reshaped around it
   expect result.events[first_loan..].any(
     event => event is :reshaped(key, _, _) and key == samples.key("a")
   )
+}
+
+test "a window changes which pairs are kept, and nothing that the workers do" {
+  input = one_star()
+  cluster = samples.cluster(4, 25, input)
+  faults = Faults {
+    seed: each(0..3),
+    network: Unreliability { loss: 30, repeats: 30 },
+    mishaps: [Mishap { kind: each(:crash, :slowdown), worker: 1, at: 8, ticks: 60 }],
+  }
+
+  narrow = checked_run(Cluster { ..cluster, window: Window { low: -3, high: 0 } }, faults, input)
+  expect narrow.events == checked_run(cluster, faults, input).events
+  expect narrow.outcome.parts.sum(part => part.compared) == 625
+  expect 0 < narrow.outcome.parts.sum(part => part.pairs.size) < 100
 }
 
 test "empty tables, and tables with no key in common, have no pairs" {
@@ -159,5 +182,5 @@ test "the join ends though every worker is slow" {
 test "any run agrees with nested loops" (trial: samples.Trial) {
   set_time_limit(120s)
   input = trial.input()
-  _ = checked_run(trial.setup.cluster(input), trial.faults(), input)
+  _ = checked_run(trial.cluster(), trial.faults(), input)
 }

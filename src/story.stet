@@ -24,7 +24,7 @@ fn describe(event: Event) -> Text? {
     :crashed => "crashes"
     :restarted => "restarts"
     :slowed => "slows down"
-    :joined(_) => none
+    :compared(_) => none
   }
 }
 

@@ -2,6 +2,7 @@
 import csv
 import ./query { Query }
 import ./rectangle { Counts, Rectangle }
+import ./window { Value, Window }
 
 // A row's cells in the key's columns. They're joined, since a list of them is twice as slow to look
 // up.
@@ -29,8 +30,8 @@ fn Key.cells(self) -> List<Str> {
 // How the report and the trace show a key. Different keys may look alike.
 pub fn Key.label(self) -> Text { @cells().join(" / ") }
 
-// `cells` holds every column but the key's.
-pub data Row { key: Key, cells: List<Text> }
+// `cells` holds every column but the key's, as it came, even the window's.
+pub data Row { key: Key, cells: List<Text>, window_value: Value? = none }
 
 // Rows never change, so all the simulated copies of one share its memory.
 pub data Table { columns: List<Text>, rows: List<Frozen<Row>> }
@@ -41,7 +42,18 @@ pub data Rows { shots: List<Frozen<Row>> = [], defense: List<Frozen<Row>> = [] }
 // A row of the joined table.
 pub data Pair { shot: Frozen<Row>, defense: Frozen<Row> }
 
-pub spec fn Pair.is_match(self) -> Bool { @shot.key == @defense.key }
+// With no window, every pair fits.
+pub spec fn Pair.fits(self, within: Window?) -> Bool {
+  if within is some(bounds) {
+    @shot.window_value is some(shot)
+      and @defense.window_value is some(event)
+      and shot + bounds.low <= event <= shot + bounds.high
+  }
+}
+
+pub spec fn Pair.is_match(self, within: Window?) -> Bool {
+  @shot.key == @defense.key and @fits(within)
+}
 
 pub fn Rows.counts(self) -> Counts { Counts { shots: @shots.size, defense: @defense.size } }
 

@@ -4,7 +4,7 @@ import ./protocol { Event, Letter, Outbox }
 import ./tables { Key }
 
 // Rows are counted each time that they're sent from one worker to another, even if they're lost.
-pub data Load { pairs_made: Int = 0, rows_sent_to_it: Int = 0 }
+pub data Load { pairs_compared: Int = 0, rows_sent_to_it: Int = 0 }
 
 pub data KeyTally {
   spread_at: Int? = none,  // the estimated pairs when a rectangle first left home
@@ -39,7 +39,7 @@ pub type Tally {
   }
   // Each event is counted once, for the right worker or key.
   claim every id, load in @loads {
-    load.pairs_made == @notes.sum(note => pairs_joined_by(id, note))
+    load.pairs_compared == @notes.sum(note => pairs_compared_by(id, note))
   }
   claim every key: Key {
     (@by_key.get(key) else KeyTally {}).follows_from(key, @notes)
@@ -62,8 +62,8 @@ pub spec fn rows_copied(letter: Letter) -> Int {
   }
 }
 
-spec fn pairs_joined_by(worker: Int, note: Note) -> Int {
-  if note.worker == worker and note.event is :joined(pairs) { pairs } else { 0 }
+spec fn pairs_compared_by(worker: Int, note: Note) -> Int {
+  if note.worker == worker and note.event is :compared(pairs) { pairs } else { 0 }
 }
 
 // The rows of a lease's rectangle, if it's away from its home.
@@ -138,7 +138,7 @@ fn Tally.count_event(edit self, worker: WorkerId, event: Event) {
     }
     :reassigned(..) => @reassigned += 1
     :divided(..) => @divided += 1
-    :joined(pairs) => @loads[worker].pairs_made += pairs
+    :compared(pairs) => @loads[worker].pairs_compared += pairs
     :crashed => @crashes += 1
     :slowed => @slowdowns += 1
     :restarted => {}

@@ -18,8 +18,8 @@ fn tally_of(mishap: machine.MishapKind?, ticks: Int) -> (Tally, WorkerId) {
 
 test "a calm run copies one share to the home, and one rectangle back" {
   (counted, helper) = tally_of(none, 0)
-  expect counted.loads[helper] == Load { pairs_made: 36, rows_sent_to_it: 12 }
-  expect counted.loads[1 - helper] == Load { pairs_made: 36, rows_sent_to_it: 9 }
+  expect counted.loads[helper] == Load { pairs_compared: 36, rows_sent_to_it: 12 }
+  expect counted.loads[1 - helper] == Load { pairs_compared: 36, rows_sent_to_it: 9 }
   expect counted.by_key[samples.key("a")] == KeyTally { spread_at: 72, reshapes: 1, rows_lent: 12 }
   expect (counted.rows_to_homes, counted.rows_accepted) == (9, 12)
   expect (counted.rows_taken_back(), counted.rows_resent()) == (0, 0)
@@ -27,14 +27,15 @@ test "a calm run copies one share to the home, and one rectangle back" {
 
 test "a short crash costs two turns' work, and a second copy of the rows" {
   (counted, helper) = tally_of(:crash, 1)
-  expect counted.loads[helper] == Load { pairs_made: 40, rows_sent_to_it: 24 }
+  expect counted.loads[helper] == Load { pairs_compared: 40, rows_sent_to_it: 24 }
   expect (counted.rows_accepted, counted.rows_taken_back(), counted.rows_resent()) == (12, 0, 12)
   expect (counted.crashes, counted.reassigned) == (1, 0)
 }
 
 test "a long crash wastes the copy, and leaves the home with all the work" {
   (counted, helper) = tally_of(:crash, 500)
-  expect counted.loads[helper].pairs_made == 4 and counted.loads[1 - helper].pairs_made == 72
+  expect counted.loads[helper].pairs_compared == 4
+    and counted.loads[1 - helper].pairs_compared == 72
   expect (counted.rows_accepted, counted.rows_taken_back(), counted.rows_resent()) == (0, 12, 0)
   expect (counted.reassigned, counted.divided) == (1, 0)
 }

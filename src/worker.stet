@@ -43,6 +43,7 @@ pub spec fn carries(letter: Letter, batch: Batch) -> Bool {
 pub spec fn Worker.carries_on(self, before: Worker, out: Outbox, out_before: Outbox) -> Bool {
   @scanner.share == before.scanner.share
     and @scanner.cluster == before.scanner.cluster
+    and @joiner.cluster == before.joiner.cluster
     and before.home.roster.grants.is_prefix_of(@home.roster.grants)
     and @home.roster.home == before.home.roster.home
     and @home.roster.cluster == before.home.roster.cluster
@@ -101,11 +102,11 @@ pub fn Worker.tick(edit self, now: Tick, edit out: Outbox) {
 pub fn Worker.work(edit self, now: Tick, edit out: Outbox) {
   claim @carries_on(old self, out, old out)
 
-  // It notes just the pairs that it made.
+  // It notes just the pairs that it compared.
   claim out.pairs_noted() - (old out).pairs_noted()
-    == @joiner.pairs_held() - (old @joiner).pairs_held()
+    == @joiner.pairs_compared() - (old @joiner).pairs_compared()
 
   @scanner.work(now, edit out)
   pairs = @joiner.work(now, edit out)
-  if pairs > 0 { out.note(:joined(pairs)) }
+  if pairs > 0 { out.note(:compared(pairs)) }
 }

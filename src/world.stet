@@ -4,7 +4,7 @@ part proofs/pairs_add_up, proofs/rows_arrive
 
 import ./counting
 import ./grid { Grid, Lease, WorkerId }
-import ./job
+import ./job { Output }
 import ./joiner { Ticket }
 import ./machine { Machine, Mishap }
 import ./network { Network }
@@ -14,16 +14,17 @@ import ./roster { Batch, Group, Roster, defense_of, shots_of }
 import ./scanner { bound_for, chunk_of, chunk_start }
 import ./tables { Key, Pair, Row, Rows, copies, rows_of, times_made }
 import ./tally { Tally }
+import ./window { Window }
 import ./worker { Worker }
 
 // An accepted result, and the worker whose disk it came from.
-pub data Part { worker: WorkerId, pairs: List<Pair> }
+pub data Part { worker: WorkerId, compared: Int, pairs: List<Pair> }
 
 pub type World {
   machines: List<Machine>,
   pub readonly wires: Network,
   pub readonly counted: Tally,
-  cluster: ProofOnly<Cluster>,
+  pub readonly cluster: ProofOnly<Cluster>,
   pub readonly input: ProofOnly<Rows>,
 }
   // The workers share their settings, and each scans its own stretch of the input.
@@ -32,6 +33,7 @@ pub type World {
     each.worker.home.roster.home == id
       and each.worker.home.roster.cluster == @cluster
       and each.worker.scanner.cluster == @cluster
+      and each.worker.joiner.cluster == @cluster
       and each.worker.scanner.share.shots == stretch_of(@input.shots, id, @cluster.workers)
       and each.worker.scanner.share.defense == stretch_of(@input.defense, id, @cluster.workers)
   }
@@ -49,7 +51,7 @@ pub fn World.new(cluster: Cluster, input: Rows, take wires: Network) -> World {
   require cluster.tables == input.counts()
   proved require wires.posted.is_empty()
 
-  claim result.input == input
+  claim result.input == input and result.cluster == cluster
 
   machines = List.filled_by(cluster.workers, id => {
     Machine { worker: Worker.new(id, cluster, share(input, id, cluster)) }
@@ -141,11 +143,11 @@ pub spec fn times_joined(pair: Pair, parts: [Part]) -> Int {
   parts.sum(part => times_made(pair, part.pairs))
 }
 
-// Whether each shot is paired once with each event of the same key, and with no other. Rows
-// that look alike are still separate, so their pairs are counted.
-pub spec fn is_join_of(parts: [Part], input: Rows) -> Bool {
+// Whether each shot is paired once with each event of its key that fits the window, and with no
+// other. Rows that look alike are still separate, so their pairs are counted.
+pub spec fn is_join_of(parts: [Part], input: Rows, within: Window?) -> Bool {
   every pair: Pair {
-    times_joined(pair, parts) == if pair.is_match() { input.ways_to_make(pair) } else { 0 }
+    times_joined(pair, parts) == if pair.is_match(within) { input.ways_to_make(pair) } else { 0 }
   }
 }
 
@@ -153,14 +155,14 @@ pub spec fn is_join_of(parts: [Part], input: Rows) -> Bool {
 pub fn World.collect(edit self) -> List<Part> {
   proved require @is_settled()
 
-  claim is_join_of(result, @input)
+  claim is_join_of(result, @input, @cluster.window)
 
   var parts = List<Part>()
   for home in 0..@machines.size {
     invariant identical(@rosters(), (old self).rosters())
     invariant every pair: Pair {
       times_joined(pair, parts)
-        == if pair.is_match() and @cluster.home_of(pair.shot.key) < home {
+        == if pair.is_match(@cluster.window) and @cluster.home_of(pair.shot.key) < home {
           @input.ways_to_make(pair)
         } else {
           0
@@ -175,11 +177,15 @@ pub fn World.collect(edit self) -> List<Part> {
 
 // How many times the results that one home accepted should have this pair.
 spec fn World.times_owed(self, home: Int, pair: Pair) -> Int {
-  if pair.is_match() and @cluster.home_of(pair.shot.key) == home {
+  if pair.is_match(@cluster.window) and @cluster.home_of(pair.shot.key) == home {
     @input.ways_to_make(pair)
   } else {
     0
   }
+}
+
+spec fn World.if_it_fits(self, pair: Pair, times: Int) -> Int {
+  if pair.fits(@cluster.window) { times } else { 0 }
 }
 
 fn World.collect_home(edit self, home: WorkerId, edit parts: List<Part>) {
@@ -196,14 +202,15 @@ fn World.collect_home(edit self, home: WorkerId, edit parts: List<Part>) {
     invariant identical(@rosters(), (old self).rosters())
     invariant every pair: Pair {
       times_joined(pair, parts)
-        == times_joined(pair, old parts) + keys[..at].sum(each => ways_for(each, groups, pair))
+        == times_joined(pair, old parts)
+          + @if_it_fits(pair, keys[..at].sum(each => ways_for(each, groups, pair)))
     }
 
     @collect_group(home, key, edit parts)
   }
 
   prove every pair: Pair {
-    keys.sum(each => ways_for(each, groups, pair)) == @times_owed(home, pair)
+    @if_it_fits(pair, keys.sum(each => ways_for(each, groups, pair))) == @times_owed(home, pair)
   } by {
     @groups_add_up(home, pair)
   }
@@ -217,7 +224,8 @@ fn World.collect_group(edit self, home: WorkerId, key: Key, edit parts: List<Par
   spec group = (old self).rosters()[home].groups[key]
   claim identical(@rosters(), (old self).rosters())
   claim every pair: Pair {
-    times_joined(pair, parts) == times_joined(pair, old parts) + group.rows.ways_to_make(pair)
+    times_joined(pair, parts)
+      == times_joined(pair, old parts) + @if_it_fits(pair, group.rows.ways_to_make(pair))
   }
 
   ledger = @machines[home].worker.home.roster.groups[key].grid
@@ -227,14 +235,15 @@ fn World.collect_group(edit self, home: WorkerId, key: Key, edit parts: List<Par
     invariant identical(@rosters(), (old self).rosters())
     invariant every pair: Pair {
       times_joined(pair, parts)
-        == times_joined(pair, old parts) + done[..at].sum(each => ways_in(each, group.rows, pair))
+        == times_joined(pair, old parts)
+          + @if_it_fits(pair, done[..at].sum(each => ways_in(each, group.rows, pair)))
     }
 
     part = @collect_lease(home, key, lease)
     prove every pair: Pair {
-      times_made(pair, part.pairs) == ways_in(lease, group.rows, pair)
+      times_made(pair, part.pairs) == @if_it_fits(pair, ways_in(lease, group.rows, pair))
     } by {
-      lease_adds_up(part.pairs, lease, group.rows, pair)
+      lease_adds_up(lease, group.rows, pair)
     }
 
     parts.push(part)
@@ -252,14 +261,15 @@ fn World.collect_lease(edit self, home: WorkerId, _key: Key, lease: Lease) -> Pa
     and roster.groups.get(_key) is some(group)
     and group.grid.done.has(lease)
 
-  // The result of an accepted lease is the pairs of its rectangle, out of its own key's rows.
+  // The result of an accepted lease is the pairs of its rectangle that fit, out of its key's rows.
   claim identical(@rosters(), (old self).rosters())
   claim result.worker == lease.worker
-  claim job.are_pairs_of(
-    result.pairs,
+  claim Output { compared: result.compared, pairs: result.pairs }.is_from(
     @rosters()[home].groups[_key].rows.needed_by(lease.rectangle),
+    @cluster.window,
   )
 
-  pairs = @machines[lease.worker].worker.joiner.collect(Ticket { home, lease: lease.number })
-  Part { worker: lease.worker, pairs }
+  Output { compared, pairs } =
+    @machines[lease.worker].worker.joiner.collect(Ticket { home, lease: lease.number })
+  Part { worker: lease.worker, compared, pairs }
 }

@@ -1,4 +1,4 @@
-// Why the collected results are the join. Each result has all the pairs of its rectangle, a
+// Why the collected results are the join. Each result has all its rectangle's pairs that fit, a
 // finished grid's rectangles cover its key once, and each key is at one home.
 part of world
 
@@ -31,7 +31,7 @@ spec fn ways_for(key: Key, groups: Map<Key, Group>, pair: Pair) -> Int {
 }
 
 proof fn first_shots_add_up(pairs: [Pair], rows: Rows, shots: Int, pair: Pair) {
-  require job.are_pairs_of(pairs, rows), 0 <= shots <= rows.shots.size
+  require pairs == job.all_pairs(rows), 0 <= shots <= rows.shots.size
 
   spec width = rows.defense.size
   claim times_made(pair, pairs[..shots * width])
@@ -46,14 +46,14 @@ proof fn first_shots_add_up(pairs: [Pair], rows: Rows, shots: Int, pair: Pair) {
   }
 }
 
-proof fn lease_adds_up(pairs: [Pair], lease: Lease, rows: Rows, pair: Pair) {
+proof fn lease_adds_up(lease: Lease, rows: Rows, pair: Pair) {
   require lease.rectangle.is_within(rows.counts())
-  require job.are_pairs_of(pairs, rows.needed_by(lease.rectangle))
 
-  claim times_made(pair, pairs) == ways_in(lease, rows, pair)
+  claim times_made(pair, job.all_pairs(rows.needed_by(lease.rectangle)))
+    == ways_in(lease, rows, pair)
 
   spanned = rows.needed_by(lease.rectangle)
-  first_shots_add_up(pairs, spanned, spanned.shots.size, pair)
+  first_shots_add_up(job.all_pairs(spanned), spanned, spanned.shots.size, pair)
 }
 
 spec fn cover_once(leases: [Lease], rows: Rows) -> Bool {
@@ -120,7 +120,8 @@ proof fn World.groups_add_up(self, home: Int, pair: Pair) {
   require 0 <= home < @machines.size, @rosters()[home].is_settled()
 
   spec groups = @rosters()[home].groups
-  claim groups.keys().sum(key => ways_for(key, groups, pair)) == @times_owed(home, pair)
+  claim @if_it_fits(pair, groups.keys().sum(key => ways_for(key, groups, pair)))
+    == @times_owed(home, pair)
 
   @rows_arrive_once(home, pair.shot)
   @rows_arrive_once(home, pair.defense)
@@ -133,7 +134,7 @@ proof fn one_group_counts(groups: Map<Key, Group>, pair: Pair) {
   }
 
   claim groups.keys().sum(key => ways_for(key, groups, pair))
-    == if pair.is_match() { ways_for(pair.shot.key, groups, pair) } else { 0 }
+    == if pair.shot.key == pair.defense.key { ways_for(pair.shot.key, groups, pair) } else { 0 }
 
   counting.one_term(groups.keys(), pair.shot.key, key => ways_for(key, groups, pair))
 }

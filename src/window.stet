@@ -1,0 +1,11 @@
+// How near an event has to be to a shot, by a column of whole numbers.
+
+// Up to 18 digits, so the difference of two always fits in an Int.
+pub type Value = Int where -1_000_000_000_000_000_000 < it < 1_000_000_000_000_000_000
+
+pub data Window { low: Value, high: Value } where low <= high
+
+// A blank value is none.
+pub fn Window.admits(self, shot: Value?, event: Value?) -> Bool {
+  shot is some(start) and event is some(end) and @low <= end - start <= @high
+}
