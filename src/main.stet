@@ -32,9 +32,10 @@ data Generate {
 data Join {
   out: cli.File,             // where to write the joined table
   on: Text?,                 // the key's columns, separated by commas (default: player)
+  window: Text?,             // pair only if the event's value minus the shot's is in this range
   workers: WorkerCount = 8,  // simulated workers
   limit: Limit = 5000,       // spread a key whose estimated pairs exceed this
-  speed: Speed = 200,        // pairs that a worker joins in a tick
+  speed: Speed = 200,        // pairs that a worker compares in a tick
   delay: Delay = 3,          // the most ticks that a message takes
   loss: LossPercent = 5,     // percent of messages that are lost
   repeats: Percent = 5,      // percent of messages that arrive twice
@@ -46,7 +47,10 @@ data Join {
 
 Command is cli.Cli
 Generate is cli.Cli
-Join is cli.Cli { out as "-o --out", on as "--on COLUMNS" }
+
+Join is cli.Cli {
+  out as "-o --out", on as "--on COLUMNS", window as "--window COLUMN=LOW..HIGH"
+}
 
 data BadInput { message: Text }
 
@@ -78,13 +82,13 @@ fn read_table(file: cli.File, wanted: Query) -> Table {
 }
 
 fn join(shots_file: cli.File, defense_file: cli.File, options: Join) {
-  wanted = query.parse(options.on) catch e { fail BadInput { message: "{e}" } }
+  wanted = query.parse(options.on, options.window) catch e { fail BadInput { message: "{e}" } }
   shots = read_table(shots_file, wanted)
   defense = read_table(defense_file, wanted)
   columns = tables.joined_columns(wanted, shots, defense)
 
   // A plain join has always let a table have several unnamed columns. See NOTES.md.
-  is_plain = options.on is none
+  is_plain = options.on is none and options.window is none
   if not is_plain and query.first_repeat(columns) is some(column) {
     fail BadInput { message: "the joined table would have two columns named {column}" }
   }
@@ -101,6 +105,7 @@ fn join(shots_file: cli.File, defense_file: cli.File, options: Join) {
     speed: options.speed,
     delay: options.delay,
     tables: input.counts(),
+    window: wanted.window?.bounds,
   }
 
   faults = Faults {

@@ -189,6 +189,41 @@ test "two columns of one name are refused, but a plain join keeps unnamed ones" 
   })
 }
 
+test "--window keeps the events that are near enough, and their cells as they came" with scenarios {
+  with_tool(() => {
+    (out, _) = joined(
+      "player,second\nAda,100\n",
+      "player,second\nAda,75\nAda,076\nAda,101\nAda,124\n",
+      "--window second=-24..0",
+    )
+    expect out == "player,shot_second,defense_second\nAda,100,076\n"
+  })
+}
+
+test "a bad window value is refused by its file and line, though it has no partner" with scenarios {
+  with_tool(() => {
+    (good, option) = ("player,second\nAda,2\n", "--window second=0..5")
+    problem = "second is neither blank nor a whole number of up to 18 digits"
+    bad = "player,second\nAda,1\nBo,{each("1.5", " ", "+1", "0".repeat(19))}\n"
+    expect refusal(bad, good, option) == "s.csv: line 3: {problem}"
+    expect refusal(good, "player,second\n\"A\nda\",\n\nBo,x\n", option)
+      == "d.csv: line 5: {problem}"
+  })
+}
+
+test "a window that makes no sense, or whose column a table lacks, is refused" with scenarios {
+  with_tool(() => {
+    (timed, untimed) = ("player,second\n", "player\n")
+    lacks = "the first line has no column named second"
+    expect refusal(untimed, timed, "--window second=0..5") == "s.csv: {lacks}"
+    expect refusal(timed, untimed, "--window second=0..5") == "d.csv: {lacks}"
+    expect refusal(timed, timed, "--window second=5")
+      == "--window has to be COLUMN=LOW..HIGH, with whole numbers of up to 18 digits"
+    expect refusal(timed, timed, "--window second=5..0") == "--window has LOW above HIGH"
+    expect refusal(timed, timed, "--window player=0..5") == "--window is on the key column player"
+  })
+}
+
 test "join says what's wrong with its input, and writes nothing" with scenarios {
   with_tool(() => {
     write_file("keyless", "name,zone\n")
@@ -293,6 +328,29 @@ test "the report of a run that's small enough to work out by hand" with scenario
       rectangles divided     0
 
       """
+  })
+}
+
+test "with a window, the report counts the pairs compared, and says so" with scenarios {
+  with_tool(() => {
+    (_, printed) = joined(
+      "player,second\n" + "a,0\n".repeat(12),
+      "player,second\n" + "a,0\n" + "a,1\n".repeat(4) + "a,\n",
+      "--window second=0..0 --workers 2 --limit 36 {calm}",
+    )
+    expect printed.starts_with("""
+      Joined 12 shots and 6 defensive events into 12 pairs, in 4 ticks.
+
+      Players spread, with the estimate that was over the limit of 36 pairs compared
+      player  shots x events  pairs compared  estimate  reshapes  rectangles  workers  rows lent
+      a               12 x 6              72        72         1           2        2         12
+
+      Load
+      worker  comparisons kept  comparisons wasted  rows sent to it  comparisons if not spread
+      0                     36                   0                9                         72
+      1                     36                   0               12                          0
+      The busiest worker made 50.0% of the comparisons.
+      """)
   })
 }
 

@@ -96,12 +96,15 @@ pub fn Rows.needed_by(self, area: Rectangle) -> Rows {
   }
 }
 
-pub type BadTable = no_column(Text)
+pub type BadTable = no_column(Text) | bad_value(line: Size, column: Text)
 
 BadTable is Shown {
   fn text(self) -> LogLine {
     match self {
       :no_column(column) => "the first line has no column named {column}"
+      :bad_value(line, column) => {
+        "line {line}: {column} is neither blank nor a whole number of up to 18 digits"
+      }
     }
   }
 }
@@ -111,10 +114,13 @@ pub fn parse(text: Str, wanted: Query) -> Table {
   names = copy reader.names
   key_places = wanted.key_columns.map(column => place_of(column, names))
   other_places = List.filled_by(names.size, at => at).filter(at => not key_places.has(at))
+  window_place = wanted.window.map(within => place_of(within.column, names))
   var rows = List<Frozen<Row>>()
   while reader.next() {
     key = Key.new(key_places.map(at => reader.row[at][..]))
-    rows.push(Frozen.of(Row { key, cells: other_places.map(at => reader.row[at]) }))
+    cells = other_places.map(at => reader.row[at])
+    window_value = if window_place is some(at) { value_at(at, reader) } else { none }
+    rows.push(Frozen.of(Row { key, cells, window_value }))
   }
 
   Table { columns: other_places.map(at => names[at]), rows }
@@ -122,6 +128,14 @@ pub fn parse(text: Str, wanted: Query) -> Table {
 
 fn place_of(column: Str, names: [Text]) -> Size {
   names.find(column) else fail BadTable.no_column(column)
+}
+
+// Returns none for a blank.
+fn value_at(at: Size, reader: csv.Reader) -> Value? {
+  if reader.row[at].is_empty() { return none }
+  value =
+    window.parse_value(reader.row[at]) else fail BadTable.bad_value(reader.line, reader.names[at])
+  value
 }
 
 // The joined table's columns. The prefixes keep the two tables' own apart.

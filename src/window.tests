@@ -14,3 +14,12 @@ test "the values that are farthest apart don't overflow" {
   expect not widest.admits(-most, most) and not widest.admits(most, -most)
   expect widest.admits(0, most) and widest.admits(most, 0)
 }
+
+test "a value is an optional minus sign, and then 1 to 18 digits" {
+  expect parse_value("076") == 76 and parse_value("-24") == -24 and parse_value("-0") == 0
+  expect parse_value("9".repeat(18)) == 999_999_999_999_999_999
+  expect parse_value("-" + "9".repeat(18)) == -999_999_999_999_999_999
+  expect parse_value(each("", "-", "--1", "+1", "-+1", " 1", "1 ", "1.5", "1e3", "1_0", "٣"))
+    is none
+  expect parse_value(each("", "-") + each("0", "1", "9").repeat(19)) is none
+}
