@@ -131,23 +131,25 @@ fn refusal(shots: Str, defense: Str, options: Str) -> Text {
 
 test "--on joins on several columns, wherever each table has them" with scenarios {
   with_tool(() => {
-    (out, _) = joined(
+    (out, printed) = joined(
       "player,id,game\nAda,1,1\nAda,2,2\nBo,3,1\n",
       "game,player,action\n2,Ada,block\n2,Bo,steal\n",
       "--on player,game",
     )
     expect out == "player,game,shot_id,defense_action\nAda,2,2,block\n"
+    expect printed.lines()[1] == "Unmatched shots: 2. Unmatched defensive events: 1."
   })
 }
 
 test "keys that look alike don't match, and no player column is needed" with scenarios {
   with_tool(() => {
-    (out, _) = joined(
+    (out, printed) = joined(
       "name,team,id\nz,x / y,1\ny / z,x,2\n/ z,xy ,3\n",
       "team,name,id\nx,y / z,9\n",
       "--on team,name",
     )
     expect out == "team,name,shot_id,defense_id\nx,y / z,2,9\n"
+    expect printed.lines()[1] == "Unmatched shots: 2. Unmatched defensive events: 0."
   })
 }
 
@@ -191,12 +193,13 @@ test "two columns of one name are refused, but a plain join keeps unnamed ones" 
 
 test "--window keeps the events that are near enough, and their cells as they came" with scenarios {
   with_tool(() => {
-    (out, _) = joined(
+    (out, printed) = joined(
       "player,second\nAda,100\n",
       "player,second\nAda,75\nAda,076\nAda,101\nAda,124\n",
       "--window second=-24..0",
     )
     expect out == "player,shot_second,defense_second\nAda,100,076\n"
+    expect printed.lines()[1] == "Unmatched shots: 0. Unmatched defensive events: 3."
   })
 }
 
@@ -299,6 +302,7 @@ test "the report of a run that's small enough to work out by hand" with scenario
     write_one_star()
     expect run_command("join shots defense -o out --workers 2 --limit 36 {calm}").stdout == """
       Joined 12 shots and 6 defensive events into 72 pairs, in 4 ticks.
+      Unmatched shots: 0. Unmatched defensive events: 0.
 
       Players spread, with the estimate that was over the limit of 36 pairs
       player  shots x events  pairs  estimate  reshapes  rectangles  workers  rows lent
@@ -340,6 +344,7 @@ test "with a window, the report counts the pairs compared, and says so" with sce
     )
     expect printed.starts_with("""
       Joined 12 shots and 6 defensive events into 12 pairs, in 4 ticks.
+      Unmatched shots: 0. Unmatched defensive events: 5.
 
       Players spread, with the estimate that was over the limit of 36 pairs compared
       player  shots x events  pairs compared  estimate  reshapes  rectangles  workers  rows lent
@@ -397,8 +402,15 @@ test "the report lists the ten largest players that were spread" with scenarios 
     write_file("both", "player\n" + rows.join(""))
     lines =
       run_command("join both both -o out --limit 4 {calm}").stdout.lines().map(line => "{line}")
-    expect lines[4..14].map(line => "{line[..3]}") == List.filled_by(10, rank => "p{21 - rank}")
-    expect lines[14] == "and 2 more"
+    expect lines[5..15].map(line => "{line[..3]}") == List.filled_by(10, rank => "p{21 - rank}")
+    expect lines[15] == "and 2 more"
+  })
+}
+
+test "the report's second line counts unmatched rows, with commas" with scenarios {
+  with_tool(() => {
+    (_, printed) = joined("player\n" + "a\n".repeat(1001), "player\n" + "b\n".repeat(1000), "")
+    expect printed.lines()[1] == "Unmatched shots: 1,001. Unmatched defensive events: 1,000."
   })
 }
 

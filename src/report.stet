@@ -32,6 +32,8 @@ pub fn text(wanted: Query, cluster: Cluster, outcome: Outcome) -> Text {
   summary = "Joined {cluster.tables.shots.with_commas()} shots and "
     + "{cluster.tables.defense.with_commas()} defensive events into {pairs.with_commas()} pairs, "
     + "in {outcome.ticks.with_commas()} ticks.\n"
+    + "Unmatched shots: {outcome.unmatched.shots.size.with_commas()}. "
+    + "Unmatched defensive events: {outcome.unmatched.defense.size.with_commas()}.\n"
   sections = [
     summary,
     spread_keys(wanted, cluster, outcome),

@@ -196,7 +196,12 @@ fn Watched.check_report(self) {
 
   summary = "Joined {@input.shots.size} shots and {@input.defense.size} defensive events into "
     + "{matched} pairs in {@outcome.ticks} ticks."
-  expected = [summary] + @key_lines() + @load_lines(pairs) + @copying_lines() + @fault_lines()
+  rows = @outcome.parts.flat_map(part => part.pairs)
+  lone_shots = @input.shots.size - Set.of(rows.map(pair => pair.shot.number)).size
+  lone_events = @input.defense.size - Set.of(rows.map(pair => pair.defense.number)).size
+  unmatched = "Unmatched shots: {lone_shots}. Unmatched defensive events: {lone_events}."
+  expected =
+    [summary, unmatched] + @key_lines() + @load_lines(pairs) + @copying_lines() + @fault_lines()
   printed = text(Query {}, @cluster, @outcome).replace(",", "")
   lines =
     printed.lines().filter(line => not line.is_empty()).map(line => line.words().list().join(" "))

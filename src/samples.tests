@@ -15,7 +15,12 @@ pub fn numbered(keys: Str) -> List<Frozen<Row>> {
   var rows = List<Frozen<Row>>()
   for letter in keys.chars {
     value: Value? = if rows.size % 7 == 6 { none } else { rows.size }
-    rows.push(Frozen.of(Row { key: key("{letter}"), cells: ["{rows.size}"], window_value: value }))
+    rows.push(Frozen.of(Row {
+      number: rows.size,
+      key: key("{letter}"),
+      cells: ["{rows.size}"],
+      window_value: value,
+    }))
   }
 
   rows

@@ -6,6 +6,7 @@ import ./network { Network, Traffic, Unreliability }
 import ./protocol { Cluster, Outbox, Tick }
 import ./tables { Key, Rows }
 import ./tally { Tally }
+import ./unmatched
 import ./world { Part, World }
 
 // What goes wrong in a run. The same faults and input always give the same run.
@@ -18,6 +19,7 @@ pub data Faults {
 pub data Outcome {
   ticks: Tick,
   parts: List<Part>,      // the joined table
+  unmatched: Rows,        // the rows that are in none of its pairs
   grids: Map<Key, Grid>,  // by key
   traffic: Traffic,
   counted: Tally,
@@ -30,10 +32,20 @@ pub fn run<E>(
   input: Rows,
   watch: fn(Tick, Outbox) fails E,
 ) -> Outcome {
-  require cluster.tables == input.counts()
+  require cluster.tables == input.counts(), input.is_numbered()
 
   // Whatever goes wrong, every matching pair of input rows appears exactly once, and no other does.
   claim if succeeds { world.is_join_of(result.parts, input, cluster.window) }
+
+  // Each input row is in some pair or is unmatched, never both, and is listed at most once.
+  claim if succeeds {
+    unmatched.are_left_out(result.unmatched, result.parts, input)
+  }
+
+  // No row that has a partner is called unmatched, and no row that lacks one goes unreported.
+  claim if succeeds {
+    unmatched.have_no_partner(result.unmatched, input, cluster.window)
+  }
 
   wires = Network.new(cluster.delay, faults.network, random.new(faults.seed))
   mishaps = faults.mishaps.group_by(mishap => (mishap.at, mishap.worker))
@@ -43,9 +55,12 @@ pub fn run<E>(
     now += 1
   }
 
+  parts = whole.collect()
+  left_out = unmatched.find(parts, input)
   Outcome {
     ticks: now,
-    parts: whole.collect(),
+    parts,
+    unmatched: left_out,
     grids: whole.grids(),
     traffic: whole.wires.traffic,
     counted: whole.counted,

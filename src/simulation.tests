@@ -55,6 +55,15 @@ fn checked_run(cluster: Cluster, faults: Faults, input: Rows) -> Run {
 
   joined = outcome.parts.flat_map(part => part.pairs.map(pair => label(pair.shot, pair.defense)))
   expect joined.sorted() == nested_loops(input, cluster.window)
+  expect outcome.unmatched == Rows {
+    shots: input.shots.filter(shot => {
+      not input.defense.any(event => is_partner(shot, event, cluster.window))
+    }),
+    defense: input.defense.filter(event => {
+      not input.shots.any(shot => is_partner(shot, event, cluster.window))
+    }),
+  }
+
   Run { outcome, events }
 }
 
@@ -103,6 +112,14 @@ test "a window changes which pairs are kept, and nothing that the workers do" {
   expect narrow.events == checked_run(cluster, faults, input).events
   expect narrow.outcome.parts.sum(part => part.compared) == 625
   expect 0 < narrow.outcome.parts.sum(part => part.pairs.size) < 100
+}
+
+test "a row that's copied to many rectangles is unmatched only if it has a partner in none" {
+  input = samples.rows("aaaaaaaab", "aaaac")
+  cluster = Cluster { ..samples.cluster(3, 1, input), window: Window { low: -4, high: -4 } }
+  left_out = checked_run(cluster, Faults {}, input).outcome.unmatched
+  expect left_out.shots.map(row => row.number) == [0, 1, 2, 3, 6, 8]
+  expect left_out.defense.map(row => row.number) == [2, 4]
 }
 
 test "empty tables, and tables with no key in common, have no pairs" {

@@ -30,8 +30,12 @@ fn Key.cells(self) -> List<Str> {
 // How the report and the trace show a key. Different keys may look alike.
 pub fn Key.label(self) -> Text { @cells().join(" / ") }
 
-// `cells` holds every column but the key's, as it came, even the window's.
-pub data Row { key: Key, cells: List<Text>, window_value: Value? = none }
+pub data Row {
+  number: Size,  // its position in its table
+  key: Key,
+  cells: List<Text>,  // every column but the key's, as it came
+  window_value: Value? = none,
+}
 
 // Rows never change, so all the simulated copies of one share its memory.
 pub data Table { columns: List<Text>, rows: List<Frozen<Row>> }
@@ -56,6 +60,11 @@ pub spec fn Pair.is_match(self, within: Window?) -> Bool {
 }
 
 pub fn Rows.counts(self) -> Counts { Counts { shots: @shots.size, defense: @defense.size } }
+
+// Whether each row is where its number says, as in two whole tables.
+pub fn Rows.is_numbered(self) -> Bool {
+  (every at, row in @shots { row.number == at }) and every at, row in @defense { row.number == at }
+}
 
 // The rows of one key, in their order.
 pub spec fn rows_of(key: Key, rows: [Frozen<Row>]) -> [Frozen<Row>] {
@@ -120,7 +129,7 @@ pub fn parse(text: Str, wanted: Query) -> Table {
     key = Key.new(key_places.map(at => reader.row[at][..]))
     cells = other_places.map(at => reader.row[at])
     window_value = if window_place is some(at) { value_at(at, reader) } else { none }
-    rows.push(Frozen.of(Row { key, cells, window_value }))
+    rows.push(Frozen.of(Row { number: rows.size, key, cells, window_value }))
   }
 
   Table { columns: other_places.map(at => names[at]), rows }

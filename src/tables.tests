@@ -1,7 +1,8 @@
 test "the player may be in any column" {
   table_read = parse("zone,player,made\r\nrim,Ada,yes\r\n", Query {})
   expect table_read.columns == ["zone", "made"]
-  expect table_read.rows == [Frozen.of(Row { key: Key.new(["Ada"]), cells: ["rim", "yes"] })]
+  expect table_read.rows
+    == [Frozen.of(Row { number: 0, key: Key.new(["Ada"]), cells: ["rim", "yes"] })]
 }
 
 test "a table needs a player column, and rows as long as its header" {
