@@ -6,7 +6,7 @@ import ./chaos
 import ./grid { Limit }
 import ./network { LossPercent, Percent, Unreliability }
 import ./protocol { Cluster, Delay, Speed, WorkerCount }
-import ./query { Query }
+import ./query { Keep, Query }
 import ./report
 import ./season { Season }
 import ./simulation { Faults }
@@ -33,6 +33,7 @@ data Join {
   out: cli.File,             // where to write the joined table
   on: Text?,                 // the key's columns, separated by commas (default: player)
   window: Text?,             // pair only if the event's value minus the shot's is in this range
+  keep: Keep?,               // also write these tables' unmatched rows
   workers: WorkerCount = 8,  // simulated workers
   limit: Limit = 5000,       // spread a key whose estimated pairs exceed this
   speed: Speed = 200,        // pairs that a worker compares in a tick
@@ -49,7 +50,7 @@ Command is cli.Cli
 Generate is cli.Cli
 
 Join is cli.Cli {
-  out as "-o --out", on as "--on COLUMNS", window as "--window COLUMN=LOW..HIGH"
+  out as "-o --out", on as "--on COLUMNS", window as "--window COLUMN=LOW..HIGH", keep as "--keep"
 }
 
 data BadInput { message: Text }
@@ -82,13 +83,16 @@ fn read_table(file: cli.File, wanted: Query) -> Table {
 }
 
 fn join(shots_file: cli.File, defense_file: cli.File, options: Join) {
-  wanted = query.parse(options.on, options.window) catch e { fail BadInput { message: "{e}" } }
+  wanted = query.parse(options.on, options.window, options.keep) catch e {
+    fail BadInput { message: "{e}" }
+  }
+
   shots = read_table(shots_file, wanted)
   defense = read_table(defense_file, wanted)
   columns = tables.joined_columns(wanted, shots, defense)
 
   // A plain join has always let a table have several unnamed columns. See NOTES.md.
-  is_plain = options.on is none and options.window is none
+  is_plain = options.on is none and options.window is none and options.keep is none
   if not is_plain and query.first_repeat(columns) is some(column) {
     fail BadInput { message: "the joined table would have two columns named {column}" }
   }
@@ -123,7 +127,8 @@ fn join(shots_file: cli.File, defense_file: cli.File, options: Join) {
 
   io.save_or_print(out, add => {
     add(tables.header(columns))
-    for part in outcome.parts { tables.write_pairs(part.pairs, add) }
+    for part in outcome.parts { tables.write_pairs(part.pairs, wanted, add) }
+    tables.write_unmatched(outcome.unmatched, wanted, shots, defense, add)
   })
 
   stream.print(report.text(wanted, cluster, outcome))

@@ -227,6 +227,148 @@ test "a window that makes no sense, or whose column a table lacks, is refused" w
   })
 }
 
+test "--keep adds the unmatched shots and then the events, after the pairs" with scenarios {
+  with_tool(() => {
+    (out, printed) = joined(
+      "player,game,second,zone\nAda,1,500,rim\nAda,1,100,paint\n",
+      "player,game,second,action\nAda,2,490,steal\nAda,1,100,block\n",
+      "--on game,player --window second=-24..0 --keep both",
+    )
+    expect out == """
+      game,player,shot_second,shot_zone,defense_second,defense_action,found_in
+      1,Ada,100,paint,100,block,both
+      1,Ada,500,rim,,,shots
+      2,Ada,,,490,steal,defense
+
+      """
+    expect printed.lines()[1] == "Unmatched shots: 1. Unmatched defensive events: 1."
+  })
+}
+
+test "an unmatched row is written once, however many rectangles it was copied to" with scenarios {
+  with_tool(() => {
+    (out, printed) = joined(
+      "player,second\nAda,0\nAda,\nAda,0\n",
+      "player,second\nAda,90\nAda,0\nAda,\nAda,-1\n",
+      "--window second=0..0 --keep shots --limit 1 --workers 4 "
+        + "--loss 30 --repeats 50 --crashes 6 --seed 7",
+    )
+    expect out
+      == "player,shot_second,defense_second,found_in\nAda,0,0,both\nAda,0,0,both\nAda,,,shots\n"
+    expect printed.lines()[1] == "Unmatched shots: 1. Unmatched defensive events: 3."
+  })
+}
+
+test "unmatched rows that look alike each get a line" with scenarios {
+  with_tool(() => {
+    (out, printed) =
+      joined("player,id\nCy,1\n", "player,action\nBo,steal\nBo,steal\n", "--keep defense")
+    expect out == "player,shot_id,defense_action,found_in\nBo,,steal,defense\nBo,,steal,defense\n"
+    expect printed.lines()[1] == "Unmatched shots: 1. Unmatched defensive events: 2."
+  })
+}
+
+test "--keep refuses any other value, and a key column named found_in" with scenarios {
+  with_tool(() => {
+    value = each("", "all", "Both", "shots,defense")
+    expect refusal("player\n", "player\n", "--keep={value}").contains("--keep")
+    both = "found_in\n"
+    expect refusal(both, both, "--on found_in --keep both")
+      == "the joined table would have two columns named found_in"
+    expect joined(both, both, "--on found_in").0 == both
+  })
+}
+
+// Keys are drawn from few cells, so that rows often share one.
+table Piece | text: Str {
+  blank     | ""
+  slash     | " / "
+  comma     | ","
+}
+
+data Sample { team: Piece, name: Piece, second: Second?, note: Odd }
+type Second = Int where -2 <= it <= 2
+type Samples = List<Sample> where it.size <= 10
+
+data Asked { is_on_both: Bool, bounds: (Second, Second)?, keep: Keep?, seed: u8 }
+
+fn Sample.second_text(self) -> Text { @second.map(second => "{second}") else "" }
+
+fn Sample.key(self, asked: Asked) -> List<Text> {
+  if asked.is_on_both { [@name.text, @team.text] } else { [@name.text] }
+}
+
+fn Sample.others(self, asked: Asked) -> List<Text> {
+  own: List<Text> = [@second_text(), @note.text]
+  if asked.is_on_both { own } else { [@team.text] + own }
+}
+
+fn Asked.pairs_up(self, shot: Sample, event: Sample) -> Bool {
+  if shot.name != event.name or (@is_on_both and shot.team != event.team) { return false }
+  (one, other) = @bounds else return true
+  (some(start), some(end)) = (shot.second, event.second) else return false
+  min(one, other) <= end - start <= max(one, other)
+}
+
+fn Asked.options(self) -> Text {
+  var options = if @is_on_both { "--on name,team" } else { "--on name" }
+  if @bounds is some((one, other)) {
+    options += " --window second={min(one, other)}..{max(one, other)}"
+  }
+
+  if @keep is some(keep) { options += " --keep {keep.name}" }
+  options + " --workers 3 --limit 2 --speed 1 --loss 30 --repeats 30 --seed {@seed}"
+}
+
+fn sample_csv(rows: [Sample]) -> Text {
+  lines = rows.map(row => {
+    "\"{row.team.text}\",{row.second_text()},\"{row.name.text}\",{quoted(row.note)}\n"
+  })
+
+  "team,second,name,note\n" + lines.join("")
+}
+
+test "any options agree with nested loops" (shots: Samples, defense: Samples, asked: Asked)
+    with scenarios {
+  var pairs = List<List<Text>>()
+  for shot in shots {
+    for event in defense.filter(each => asked.pairs_up(shot, each)) {
+      var line = shot.key(asked) + shot.others(asked) + event.others(asked)
+      if asked.keep is not none { line.push("both") }
+      pairs.push(line)
+    }
+  }
+
+  blanks: List<Text> = List.filled(if asked.is_on_both { 2 } else { 3 }, "")
+  lone_shots = shots
+    .filter(shot => not defense.any(event => asked.pairs_up(shot, event)))
+    .map(shot => shot.key(asked) + shot.others(asked) + blanks + ["shots"])
+  lone_events = defense
+    .filter(event => not shots.any(shot => asked.pairs_up(shot, event)))
+    .map(event => event.key(asked) + blanks + event.others(asked) + ["defense"])
+  groups: List<List<List<Text>>> = match asked.keep {
+    none => [pairs]
+    some(:shots) => [pairs, lone_shots]
+    some(:defense) => [pairs, lone_events]
+    some(:both) => [pairs, lone_shots, lone_events]
+  }
+
+  with_tool(() => {
+    (out, printed) = joined(sample_csv(shots), sample_csv(defense), asked.options())
+    var reader = csv.named_reader(out, ',')
+    for group in groups {
+      var found = List<List<Text>>()
+      while found.size < group.size and reader.next() { found.push(reader.row) }
+      expect found.sorted() == group.sorted()
+    }
+
+    expect not reader.next()
+    expect printed.lines()[0].contains(" into {pairs.size} pairs,")
+    expect printed.lines()[1]
+      == "Unmatched shots: {lone_shots.size}. Unmatched defensive events: {lone_events.size}."
+  })
+}
+
 test "join says what's wrong with its input, and writes nothing" with scenarios {
   with_tool(() => {
     write_file("keyless", "name,zone\n")

@@ -3,9 +3,16 @@ import ./window { Window }
 
 pub const player_column = "player"
 
-pub data Query { key_columns: List<Text> = [player_column], window: ColumnWindow? = none }
+pub data Query {
+  key_columns: List<Text> = [player_column],
+  window: ColumnWindow? = none,
+  keep: Keep? = none,
+}
 
 pub data ColumnWindow { column: Text, bounds: Window }
+
+// The tables whose unmatched rows are written.
+pub type Keep = shots | defense | both
 
 pub type BadQuery =
   | blank_key_column
@@ -27,11 +34,11 @@ BadQuery is Shown {
   }
 }
 
-pub fn parse(on: Str? = none, within: Str? = none) -> Query {
+pub fn parse(on: Str? = none, within: Str? = none, keep: Keep? = none) -> Query {
   key_columns = (on else player_column).split(',').map(column => "{column}")
   if key_columns.has("") { fail BadQuery.blank_key_column }
   if first_repeat(key_columns) is some(column) { fail BadQuery.repeated_key_column(column) }
-  Query { key_columns, window: within.map(text => parse_window(text, key_columns)) }
+  Query { key_columns, window: within.map(text => parse_window(text, key_columns)), keep }
 }
 
 fn parse_window(text: Str, key_columns: [Text]) -> ColumnWindow {

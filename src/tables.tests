@@ -18,7 +18,11 @@ test "a joined line has the player once, and keeps its quoting" {
   shots = parse("player,game\n\"Vance, Jr.\",1\n", Query {})
   defense = parse("game,player,note\n2,\"Vance, Jr.\",\"a \"\"big\"\" block\"\n", Query {})
   var text = header(joined_columns(Query {}, shots, defense)).into_bytes()
-  write_pairs([Pair { shot: shots.rows[0], defense: defense.rows[0] }], line => text.extend(line))
+  write_pairs(
+    [Pair { shot: shots.rows[0], defense: defense.rows[0] }],
+    Query {},
+    line => text.extend(line),
+  )
   expect text.utf8()
     == "player,shot_game,defense_game,defense_note\n\"Vance, Jr.\",1,2,\"a \"\"big\"\" block\"\n"
 }
