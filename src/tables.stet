@@ -162,16 +162,23 @@ pub fn header(columns: [Text]) -> Text {
   writer.take_text()
 }
 
+// A new text for each line would take much of a large join's time.
+const lines_at_once = 64
+
 // Passes pairs that share a key to `add`, as lines of the joined table.
 pub fn write_pairs<E>(pairs: [Pair], wanted: Query, add: fn([u8]) fails E) {
   first = pairs.first() else return
   key_cells = first.shot.key.cells()
   var writer = new_writer()
-  for pair in pairs {
-    for cell in key_cells { writer.write_cell(cell) }
-    for cell in pair.shot.cells { writer.write_cell(cell) }
-    for cell in pair.defense.cells { writer.write_cell(cell) }
-    if wanted.keep is not none { writer.write_cell("both") }
+  for piece in pairs.chunks(lines_at_once) {
+    for pair in piece {
+      for cell in key_cells { writer.write_cell(cell) }
+      for cell in pair.shot.cells { writer.write_cell(cell) }
+      for cell in pair.defense.cells { writer.write_cell(cell) }
+      if wanted.keep is not none { writer.write_cell("both") }
+      writer.end_row()
+    }
+
     add(writer.take_text())
   }
 }

@@ -37,3 +37,15 @@ test "keys that look alike are still different" {
   expect one.label() == "x / y / z" and other.label() == one.label() and other != one
   expect Key.new(["", "a"]) != Key.new(["a", ""]) and Key.new(["", ""]).label() == " / "
 }
+
+test "each pair gets its own line, however many are written at once" {
+  row = parse("player\n\"\"\n", Query {}).rows[0]
+  count = each(0, 1, lines_at_once, lines_at_once + 1)
+  var text = List<u8>()
+  write_pairs(
+    List.filled(count, Pair { shot: row, defense: row }),
+    Query {},
+    lines => text.extend(lines),
+  )
+  expect text.utf8() == "\"\"\n".repeat(count)
+}
