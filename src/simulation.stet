@@ -37,6 +37,9 @@ pub fn run<E>(
   // Whatever goes wrong, every matching pair of input rows appears exactly once, and no other does.
   claim if succeeds { world.is_join_of(result.parts, input, cluster.window) }
 
+  // With no window, the load that's credited to the workers is the joined table itself.
+  claim if succeeds and cluster.window is none { world.keep_all(result.parts) }
+
   // Each input row is in some pair or is unmatched, never both, and is listed at most once.
   claim if succeeds {
     unmatched.are_left_out(result.unmatched, result.parts, input)
@@ -57,6 +60,7 @@ pub fn run<E>(
 
   parts = whole.collect()
   left_out = unmatched.find(parts, input)
+  proof unmatched.left_out_have_no_partner(left_out, parts, input, cluster.window)
   Outcome {
     ticks: now,
     parts,

@@ -1,5 +1,7 @@
 // Finds the rows that are in no pair. No worker can tell, since a row that has no partner in one
 // rectangle may have one in another. So this goes by the whole table of accepted results.
+part proofs/partners
+
 import ./tables { Pair, Row, Rows }
 import ./window { Window }
 import ./world { Part }
@@ -40,8 +42,23 @@ pub fn find(parts: [Part], input: Rows) -> Rows {
 
   var paired_shots = List.filled(input.shots.size, false)
   var paired_events = List.filled(input.defense.size, false)
-  for part in parts {
-    for pair in part.pairs {
+  for done, part in parts {
+    invariant every row in input.shots { paired_shots[row.number] == has_shot(parts[..done], row) }
+    invariant every row in input.defense {
+      paired_events[row.number] == has_event(parts[..done], row)
+    }
+
+    for at, pair in part.pairs {
+      invariant every row in input.shots {
+        paired_shots[row.number]
+          == (has_shot(parts[..done], row) or part.pairs[..at].any(each => each.shot == row))
+      }
+
+      invariant every row in input.defense {
+        paired_events[row.number]
+          == (has_event(parts[..done], row) or part.pairs[..at].any(each => each.defense == row))
+      }
+
       paired_shots[pair.shot.number] = true
       paired_events[pair.defense.number] = true
     }

@@ -20,6 +20,11 @@ import ./worker { Worker }
 // An accepted result, and the worker whose disk it came from.
 pub data Part { worker: WorkerId, compared: Int, pairs: List<Pair> }
 
+// Whether each part's count of pairs compared is its number of rows, as it is with no window.
+pub spec fn keep_all(parts: [Part]) -> Bool {
+  every part in parts { part.compared == part.pairs.size }
+}
+
 pub type World {
   machines: List<Machine>,
   pub readonly wires: Network,
@@ -156,6 +161,7 @@ pub fn World.collect(edit self) -> List<Part> {
   proved require @is_settled()
 
   claim is_join_of(result, @input, @cluster.window)
+  claim if @cluster.window is none { keep_all(result) }
 
   var parts = List<Part>()
   for home in 0..@machines.size {
@@ -192,6 +198,7 @@ fn World.collect_home(edit self, home: WorkerId, edit parts: List<Part>) {
   proved require home < @machines.size and @rosters()[home].is_settled()
 
   claim identical(@rosters(), (old self).rosters())
+  claim if @cluster.window is none and keep_all(old parts) { keep_all(parts) }
   claim every pair: Pair {
     times_joined(pair, parts) == times_joined(pair, old parts) + @times_owed(home, pair)
   }
@@ -223,6 +230,7 @@ fn World.collect_group(edit self, home: WorkerId, key: Key, edit parts: List<Par
 
   spec group = (old self).rosters()[home].groups[key]
   claim identical(@rosters(), (old self).rosters())
+  claim if @cluster.window is none and keep_all(old parts) { keep_all(parts) }
   claim every pair: Pair {
     times_joined(pair, parts)
       == times_joined(pair, old parts) + @if_it_fits(pair, group.rows.ways_to_make(pair))
@@ -243,7 +251,7 @@ fn World.collect_group(edit self, home: WorkerId, key: Key, edit parts: List<Par
     prove every pair: Pair {
       times_made(pair, part.pairs) == @if_it_fits(pair, ways_in(lease, group.rows, pair))
     } by {
-      lease_adds_up(lease, group.rows, pair)
+      lease_adds_up(part.pairs, lease, group.rows, @cluster.window, pair)
     }
 
     parts.push(part)

@@ -46,14 +46,20 @@ proof fn first_shots_add_up(pairs: [Pair], rows: Rows, shots: Int, pair: Pair) {
   }
 }
 
-proof fn lease_adds_up(lease: Lease, rows: Rows, pair: Pair) {
+proof fn lease_adds_up(pairs: [Pair], lease: Lease, rows: Rows, within: Window?, pair: Pair) {
   require lease.rectangle.is_within(rows.counts())
+  require pairs == job.all_pairs(rows.needed_by(lease.rectangle)).filter(each => each.fits(within))
 
-  claim times_made(pair, job.all_pairs(rows.needed_by(lease.rectangle)))
-    == ways_in(lease, rows, pair)
+  claim times_made(pair, pairs) == if pair.fits(within) { ways_in(lease, rows, pair) } else { 0 }
 
   spanned = rows.needed_by(lease.rectangle)
   first_shots_add_up(job.all_pairs(spanned), spanned, spanned.shots.size, pair)
+  window_keeps_copies(job.all_pairs(spanned), within, pair)
+}
+
+proof fn window_keeps_copies(pairs: [Pair], within: Window?, pair: Pair) {
+  claim times_made(pair, pairs.filter(each => each.fits(within)))
+    == if pair.fits(within) { times_made(pair, pairs) } else { 0 }
 }
 
 spec fn cover_once(leases: [Lease], rows: Rows) -> Bool {
