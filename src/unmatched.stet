@@ -43,11 +43,6 @@ pub fn find(parts: [Part], input: Rows) -> Rows {
   var paired_shots = List.filled(input.shots.size, false)
   var paired_events = List.filled(input.defense.size, false)
   for done, part in parts {
-    invariant every row in input.shots { paired_shots[row.number] == has_shot(parts[..done], row) }
-    invariant every row in input.defense {
-      paired_events[row.number] == has_event(parts[..done], row)
-    }
-
     for at, pair in part.pairs {
       invariant every row in input.shots {
         paired_shots[row.number]

@@ -165,7 +165,6 @@ pub fn World.collect(edit self) -> List<Part> {
 
   var parts = List<Part>()
   for home in 0..@machines.size {
-    invariant identical(@rosters(), (old self).rosters())
     invariant every pair: Pair {
       times_joined(pair, parts)
         == if pair.is_match(@cluster.window) and @cluster.home_of(pair.shot.key) < home {
