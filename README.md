@@ -1,6 +1,7 @@
 # starjoin
 
 Pairs every basketball shot with every defensive event of the same player, on simulated workers.
+You can choose another key, ask for only the events near a shot, and keep the rows with no partner.
 A few stars produce most of the pairs, so the workers spread each star over a grid of rectangles,
 and reshape it as the true sizes emerge. They carry on through slowdowns, crashes, and lost or
 repeated messages, and produce the joined table and a report of copying and load.
@@ -23,7 +24,7 @@ To watch each decision in a rougher run:
     tmp/main join tmp/shots.csv tmp/defense.csv --out tmp/joined.csv \
       --workers 12 --limit 8000 --loss 20 --crashes 6 --slowdowns 6 --seed 7 --trace
 
-`join` takes any two CSV files that have a `player` column. `join --help` and `generate --help`
+`join` takes any two CSV files that have the key's columns. `join --help` and `generate --help`
 list the options. The same input, options and seed always give the same run. The exit code is 2 for
 bad options or input, and 3 if the output can't be written. The joined table is held in memory: 62
 million pairs took 11 seconds and 1.5 GB.
@@ -33,20 +34,61 @@ Extreme options are slow on large tables. On 450,000 rows that take about a seco
 minutes. A tiny limit is slow too, since each new estimate redraws all of a star's waiting
 rectangles: 47 million pairs took 6 seconds by default, and 82 with `--limit 20`.
 
+## Choosing what matches
+
+These options work alone or together.
+
+- **`--on COLUMNS`** names the key's columns, separated by commas. The default is `player`. Rows
+  share a key when each of those cells is equal, byte for byte. The table begins with those columns.
+- **`--window COLUMN=LOW..HIGH`** pairs a shot and an event of one key only if the event's value
+  minus the shot's is from LOW to HIGH, so `second=-24..0` means up to 24 seconds before the shot.
+  Values are whole numbers of up to 18 digits, and a blank one matches nothing.
+- **`--keep shots|defense|both`** also writes those tables' unmatched rows, after the pairs, with
+  the other table's cells blank. A last column, `found_in`, says `both`, `shots` or `defense`.
+
+On the tables generated above, this puts each shot beside its player's events of the same game:
+
+    tmp/main join tmp/shots.csv tmp/defense.csv --out tmp/joined.csv --on player,game
+
+And this takes that game and the two before it, and keeps the rows that have no partner:
+
+    tmp/main join tmp/shots.csv tmp/defense.csv --out tmp/joined.csv \
+      --on player --window game=-2..0 --keep both
+
+The report's second line counts the unmatched rows, whether or not they're kept:
+
+    Joined 2,400 shots and 1,200 defensive events into 16,455 pairs, in 481 ticks.
+    Unmatched shots: 717. Unmatched defensive events: 265.
+
+Three of the table's lines, under its header:
+
+    player,shot_id,shot_game,shot_zone,shot_result,defense_id,defense_game,defense_action,found_in
+    Ada Skyhook,5,1,rim,made,2,1,charge drawn,both
+    Juno Glass,1,1,midrange,made,,,,shots
+    Cyrus Baseline,,,,,1200,82,block,defense
+
+With a window, workers still compare all of a key's pairs, so the estimates, `--limit`, `--speed`
+and the rest of the report count pairs compared. Only those that fit are held. A season of 45
+million pairs took 5 seconds and 870 MB by player alone. Its 549,390 pairs within a game took 0.6
+seconds and 28 MB with `--window game=0..0`, and 0.1 seconds with `--on player,game`.
+
 ## How it works
 
 All workers follow the same rules (src/worker.stet), and none is in charge. Each has three roles.
 
 1. **Scanner** (src/scanner.stet). It reads its share of both tables, and sends each row to the
-   player's *home*, a worker chosen by a hash of the name.
-2. **Home** (src/roster.stet, src/grid.stet, src/home.stet). It numbers each player's rows as they
-   arrive, so that the player's pairs form a rectangle, and estimates its final size from how much
+   key's *home*, a worker chosen by a hash of the key.
+2. **Home** (src/roster.stet, src/grid.stet, src/home.stet). It numbers each key's rows as they
+   arrive, so that the key's pairs form a rectangle, and estimates its final size from how much
    has been read. Over the limit, it halves the rectangle across its longer side until the pieces
    fit. A piece is lent to the least loaded worker once its rows have arrived, and the pieces still
    waiting are redrawn with each new estimate. A silent worker's rectangles are reassigned, and a
    slow one's are divided. Each loan has a new number, and a result counts only if its loan is open.
-3. **Joiner** (src/joiner.stet). It pairs up the rows that it's sent, and saves the result. The
-   joined table is the results that the homes accepted.
+3. **Joiner** (src/joiner.stet). It compares the rows that it's sent, and saves the pairs that fit
+   the window (src/window.stet). The joined table is the results that the homes accepted.
+
+Once the join has ended, src/unmatched.stet finds the rows that are in none of those results. That
+takes no messages or ticks. src/query.stet reads the three options above.
 
 src/protocol.stet lists the messages. src/world.stet puts the workers on the machines of
 src/machine.stet and the network of src/network.stet, and src/simulation.stet runs it to the end.
@@ -60,15 +102,19 @@ fault, but say nothing of a run that panics or never ends.
 **Proved**
 
 - **Exactly once (1).** The joined table of a whole run pairs each input shot once with each event
-  of the same player, and with no other (`run` in src/simulation.stet). On the way, each row is
-  appended once to its own player and never moves, each pair is in exactly one rectangle, and the
-  result collected for an accepted loan is the pairs of that loan's rectangle. The proof starts at
-  the parsed rows and stops at the pairs in memory.
-- **The limit (2).** A rectangle is lent away from home, cut or divided only while its player's
+  that has its key and fits the window, and with no other (`run` in src/simulation.stet). On the
+  way, each row is appended once to its own key and never moves, each pair is in exactly one
+  rectangle, and the result collected for an accepted loan is the pairs of that loan's rectangle
+  that fit. No job or saved result has a pair that fails the window. The proof starts at the parsed
+  rows, with their keys and values, and stops at the pairs in memory.
+- **Unmatched rows (7).** A run's unmatched rows are just the input rows that are in none of its
+  pairs, each once. They're also just those that match no row of the other table. The proof stops
+  at the two lists in memory.
+- **The limit (2).** A rectangle is lent away from home, cut or divided only while its key's
   estimate exceeds the limit, and none that's lent has more pairs than the limit. Each revision sets
-  the estimate to the player's share of the rows that the home knows were read, scaled to each whole
+  the estimate to the key's share of the rows that the home knows were read, scaled to each whole
   table and rounded down. So it's exact after the last, and before that it's too high only if the
-  player had more than their true share of those rows.
+  key had more than its true share of those rows.
 - **The longer side (3).** Every cut, in reshaping or dividing, halves the longer side as measured
   within the estimate, and leaves the other whole. No other change to a grid splits a rectangle.
 - **Only the rows needed (4).** Every letter that lends a rectangle, first or again, goes to that
@@ -76,9 +122,10 @@ fault, but say nothing of a run that panics or never ends.
   its chunk's rows that belong at the home that it goes to.
 - **The report's counts (6).** The rows sent to homes, to each worker and in all are those in the
   letters that the network was given. Messages are counted just when the network sends, loses or
-  repeats them. The workers' pairs kept add up to the joined table. Each turn notes just the pairs
-  that it made, and each loan is noted with the estimate that it was made on. Each note that reaches
-  the tally is counted once, for the right worker or player. The proofs stop at those numbers.
+  repeats them. The workers' kept work adds up to the pairs compared for the accepted results, and
+  with no window that's the joined table. Each turn notes just the pairs that it compared, and each
+  loan is noted with the estimate that it was made on. Each note that reaches the tally is counted
+  once, for the right worker or key. The proofs stop at those numbers.
 
 **Checked on every run.** Each grid is finished, and each accepted result is on its worker's disk,
 before the table is put together. Exactly once relies on these two checks: if either failed, the
@@ -91,10 +138,14 @@ program would panic and write no table.
   each tick of a small run. They check the load only on a network that loses little.
 - The rest of the report (6): that kept pairs are credited to the worker who made them, that
   crashes, slowdowns, reshapes and the ends of loans are noted when they happen, that every note
-  reaches the tally, the split of rows into kept, taken back and sent again, the players' sizes and
+  reaches the tally, the split of rows into kept, taken back and sent again, the keys' sizes and
   rectangles, "pairs if not spread", the percentages, and that each number is printed in its place.
   src/report.tests works out the whole report again from the letters and notes of generated runs.
 - Reading and writing CSV, and that the options reach the simulation. Generated files with blank,
   padded and quoted names are compared with nested loops. The scripts in test/ compare the built
   program with Unix's `join`, and run 450,000 rows through it.
+- Reading `--on`, `--window` and `--keep` and refusing bad ones, reading a window's values, that
+  two rows get one key only if each of its cells is equal, and that unmatched rows are written once
+  and in their place. Generated files and options are compared with nested loops, and
+  test/options.sh compares the examples above, and a whole season, with awk.
 - That a refused command changes no file that was there, and that the report stays out of the table.
