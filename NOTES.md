@@ -1,10 +1,7 @@
 # Notes
 
 ## Open questions about the spec
-- **Should a run with none of `--on`, `--window` and `--keep` refuse two unnamed columns?** A header
-  such as `player,zone,,` gives the joined table two columns named `shot_`. Columns of one name have
-  to be refused, but a run without those options also has to give the table that it always did. We
-  assume that such a run still works, and refuse the tables only if one of the options is given.
+None.
 
 ## Rules that must always hold
 1. Every pair of a shot and a defensive event that shares its key and fits the window appears
@@ -16,6 +13,8 @@
 6. The report tells the truth about who did the work and what was copied.
 7. Every input row is in some pair or is unmatched, never both. An unmatched row is counted once
    and, if kept, written once, however many rectangles it was copied to.
+8. With `--piece N`, no worker is ever given a rectangle of more than N pairs.
+9. The joined table has the same lines with `--piece` as without it, though their order may differ.
 
 ## Other rules that a user would notice
 
@@ -31,6 +30,8 @@
 - Empty lines are skipped in any table, so a blank cell alone on its line has to be written `""`.
 - There are at most 1,000 workers, since each keeps track of all the others, and at most 99% of
   messages are lost, so that the join can end.
+- A run with none of `--on`, `--window` and `--keep` takes a table with several unnamed columns, with
+  or without `--piece`, though that gives the joined table two columns of one name.
 
 ### Matching
 - Two rows share a key when each of the `--on` cells is equal, byte for byte. Blank equals blank.
@@ -40,11 +41,12 @@
 - Bounds and values are an optional minus sign and 1 to 18 digits. Blank means empty, so a cell of
   spaces is refused. Names aren't trimmed either, and a window's column ends at its last `=`.
 - Workers compare all of a rectangle's pairs, even those with a blank value, and hold only the ones
-  that fit. Estimates, the limit, the speed, and the report's sizes and load count pairs compared.
+  that fit. Estimates, the limit, `--piece`, the speed, and the report's sizes and load count pairs
+  compared.
 - Before anything is written, exit 2 refuses: a key column that's blank or named twice; a key or
   window column that a table lacks; a window that's malformed, has LOW above HIGH or is on a key
   column; a bad window value in any row, named by the line that its row starts on; an unknown
-  `--keep`; and a joined table with two columns of one name (but see the open question).
+  `--keep`; and a joined table with two columns of one name (but for the plain run above).
 
 ### What's written
 - The joined table has the key's columns in the order given, then the shot's other columns prefixed
@@ -54,6 +56,8 @@
   follow all the pairs, shots before events, with the other table's cells blank.
 - The report's first line counts the pairs that matched. Its second counts the unmatched rows of
   both tables, whether or not they're kept. With a window, the rest says that it counts comparisons.
+- With `--piece`, a third line gives the size of the largest rectangle that any worker was given,
+  or 0 if there was none. It counts those that stayed at home, and those that were taken back.
 - The report and the trace show a key as its cells joined by ` / `, and keys that look alike stay
   apart. The report says "key" for "player" unless the key is just the column `player`.
 - The report lists the ten largest keys that were spread. `estimate` is the one at which a
@@ -68,7 +72,10 @@
 - A key's estimate is revised when more of that key's rows arrive, and when the last row of all
   does.
 - A square is cut across its shots. No rectangle that's lent has more pairs than the limit.
-- A key under the limit is joined at home, even if that worker is slow or down for a while.
+- `--piece` is a whole number from 1 up to the limit, and exit 2 refuses any other before anything
+  is written. A rectangle that's expected to have more pairs is halved until its pieces fit.
+- A key under the limit is joined at home, even if that worker is slow or down for a while. If it's
+  over `--piece` it's cut all the same, and the trace tells of its reshapes, but it isn't spread.
 - A worker is silent after five round trips without a message, and is given one more each time.
 - A rectangle is divided if its worker needs over twice as long as a healthy one would from the
   start, and another worker can help. What the slow worker had joined of it is wasted.
