@@ -5,7 +5,8 @@ import ./rectangle { Cell, Counts, Rectangle }
 
 pub type WorkerId = Size
 
-// The most pairs that a key may be expected to have without being spread.
+// The most pairs that a key may be expected to have without being spread, or that one of its
+// rectangles may have.
 pub type Limit = Int where it >= 1
 
 // One attempt to have a worker join a rectangle. Its number is never used again.
@@ -13,7 +14,8 @@ pub data Lease { number: Int, worker: WorkerId, rectangle: Rectangle }
 
 pub type Grid {
   pub readonly home: WorkerId,
-  pub readonly limit: Limit,
+  pub readonly limit: Limit,        // the key is spread if it's expected to have more pairs
+  pub readonly piece_limit: Limit,  // a rectangle is cut if it is, even one that stays at home
   pub readonly sizes: Sizes,
   pub readonly waiting: List<Rectangle>,
   pub readonly running: Map<Int, Lease> = Map(),
@@ -27,10 +29,11 @@ pub type Grid {
   // No work is started before all of its rows have arrived.
   claim every _, lease in @running { lease.rectangle.is_within(@sizes.seen) }
   claim every lease in @done { lease.rectangle.is_within(@sizes.seen) }
-  // Nobody is ever lent more pairs at once than the limit.
-  claim every piece in @waiting { fits(piece, @sizes, @limit) }
-  claim every _, lease in @running { lease.rectangle.pairs_within(@sizes.seen) <= @limit }
-  claim every lease in @done { lease.rectangle.pairs_within(@sizes.seen) <= @limit }
+  // Nobody is ever lent more pairs at once than either limit.
+  claim @piece_limit <= @limit
+  claim every piece in @waiting { fits(piece, @sizes, @piece_limit) }
+  claim every _, lease in @running { lease.rectangle.pairs_within(@sizes.seen) <= @piece_limit }
+  claim every lease in @done { lease.rectangle.pairs_within(@sizes.seen) <= @piece_limit }
 
 spec fn holders(rectangles: [Rectangle], cell: Cell) -> Int {
   rectangles.count(each => each.has(cell))
@@ -60,23 +63,28 @@ spec fn is_cut_from(piece: Rectangle, whole: Rectangle, expected: Counts, limit:
 }
 
 // Whether it has these settings, and hasn't counted a row or made a lease.
-pub spec fn Grid.is_blank(self, home: WorkerId, limit: Limit) -> Bool {
+pub spec fn Grid.is_blank(self, home: WorkerId, limit: Limit, piece_limit: Limit) -> Bool {
   @home == home
     and @limit == limit
+    and @piece_limit == piece_limit
     and @sizes.seen == rectangle.no_rows
     and @running.is_empty()
     and @done.is_empty()
 }
 
-pub fn Grid.new(home: WorkerId, limit: Limit, tables: Counts) -> Grid {
-  claim result.is_blank(home, limit) and result.waiting.size <= 1
+pub fn Grid.new(home: WorkerId, limit: Limit, piece_limit: Limit, tables: Counts) -> Grid {
+  require piece_limit <= limit
+
+  claim result.is_blank(home, limit, piece_limit) and result.waiting.size <= 1
 
   var waiting = List<Rectangle>()
   if rectangle.covering(tables) is some(whole) { waiting.push(whole) }
-  Grid { home, limit, sizes: estimate.unknown(tables), waiting }
+  Grid { home, limit, piece_limit, sizes: estimate.unknown(tables), waiting }
 }
 
 pub fn Grid.is_heavy(self) -> Bool { @sizes.estimate.pairs() > @limit }
+
+pub fn Grid.needs_cutting(self) -> Bool { @sizes.estimate.pairs() > @piece_limit }
 
 pub fn Grid.is_finished(self) -> Bool {
   // In a finished grid, each of the key's pairs is in exactly one accepted result.
@@ -94,19 +102,20 @@ pub fn Grid.reshape(edit self, sizes: Sizes) {
 
   claim @sizes == sizes and @done == old @done and identical(@running, old @running)
 
-  // Nothing is cut unless the estimate exceeds the limit.
-  claim exceeds(sizes.estimate, @limit) or @waiting.size <= (old @waiting).size
+  // Nothing is cut unless the estimate is too large for one rectangle.
+  claim exceeds(sizes.estimate, @piece_limit) or @waiting.size <= (old @waiting).size
 
   // Merging cuts nothing, and each cut after that is across the longer side.
   claim every piece in @waiting {
     any whole in merge_neighbors(old @waiting, sizes.ceiling) {
-      is_cut_from(piece, whole, sizes.estimate, @limit)
+      is_cut_from(piece, whole, sizes.estimate, @piece_limit)
     }
   }
 
   wholes = merge_neighbors(@waiting, sizes.ceiling)
   @sizes = sizes
-  @waiting = if sizes.estimate.pairs() > @limit { cut_all(wholes, sizes, @limit) } else { wholes }
+  is_too_large = sizes.estimate.pairs() > @piece_limit
+  @waiting = if is_too_large { cut_all(wholes, sizes, @piece_limit) } else { wholes }
 }
 
 // Drops what lies beyond the ceiling, and merges what's left. Cutting leaves two halves next to

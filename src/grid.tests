@@ -1,8 +1,8 @@
 fn counts(shots: Size, defense: Size) -> Counts { Counts { shots, defense } }
 
 // A grid at worker 0, for a key whose rows have all arrived.
-fn settled(seen: Counts, limit: Limit) -> Grid {
-  var grid = Grid.new(0, limit, seen)
+fn settled(seen: Counts, limit: Limit, piece: Limit? = none) -> Grid {
+  var grid = Grid.new(0, limit, piece else limit, seen)
   grid.reshape(estimate.sizes(seen, seen, seen))
   grid
 }
@@ -22,9 +22,21 @@ test "a key one pair over the limit is cut and may be spread" {
   expect grid.lend(0, 1) is not none
 }
 
+test "a key at the limit is cut to fit a smaller piece, and still stays at home" {
+  var grid = settled(counts(6, 4), 24, piece: 11)
+  expect grid.shapes() == List.filled(4, counts(3, 2))
+  expect grid.lend(0, 1) is none
+  expect grid.lend(0, 0) is not none and not grid.divide(0)
+}
+
+test "a rectangle of just the piece's size stays whole" {
+  expect settled(counts(6, 4), 100, piece: 24).shapes() == [counts(6, 4)]
+  expect settled(counts(6, 4), 23, piece: 12).shapes() == [counts(3, 4), counts(3, 4)]
+}
+
 test "the grid turns when the other side proves to be the longer one" {
   tables = counts(100, 100)
-  var grid = Grid.new(0, 40, tables)
+  var grid = Grid.new(0, 40, 40, tables)
   grid.reshape(estimate.sizes(counts(4, 1), counts(25, 25), tables))
   expect grid.shapes() == [counts(8, 76), counts(71, 76)]
   grid.reshape(estimate.sizes(counts(4, 20), tables, tables))
@@ -33,7 +45,7 @@ test "the grid turns when the other side proves to be the longer one" {
 
 test "a key that only looked heavy is put back together" {
   tables = counts(100, 100)
-  var grid = Grid.new(0, 40, tables)
+  var grid = Grid.new(0, 40, 40, tables)
   grid.reshape(estimate.sizes(counts(2, 2), counts(2, 2), tables))
   expect grid.is_heavy() and grid.waiting.size > 1
   grid.reshape(estimate.sizes(counts(5, 8), tables, tables))
@@ -42,7 +54,7 @@ test "a key that only looked heavy is put back together" {
 
 test "a wild early estimate makes few rectangles" {
   tables = counts(1_000_000, 1_000_000)
-  var grid = Grid.new(0, 1, tables)
+  var grid = Grid.new(0, 1, 1, tables)
   grid.reshape(estimate.sizes(counts(1, 1), counts(1, 1), tables))
   expect grid.waiting.size <= 41
 }
@@ -87,10 +99,12 @@ type Step =
 
 type Steps = List<Step> where it.size <= 20
 
-test "any history ends with each pair done once, within the limit" (
+test "any history ends with each pair done once, within both limits" (
   steps: Steps,
   limit: SmallLimit,
+  piece: SmallLimit,
 ) {
+  piece_limit = min(piece, limit)
   var tables = rectangle.no_rows
   for step in steps {
     if step is :arrive(mine, others) {
@@ -98,7 +112,8 @@ test "any history ends with each pair done once, within the limit" (
     }
   }
 
-  var grid = Grid.new(0, limit, tables), seen = rectangle.no_rows, scanned = seen, next = 0
+  var grid = Grid.new(0, limit, piece_limit, tables)
+  var seen = rectangle.no_rows, scanned = seen, next = 0
   for step in steps {
     match step {
       :arrive(mine, others) => {
@@ -117,7 +132,7 @@ test "any history ends with each pair done once, within the limit" (
   for number in 0..next { _ = grid.accept(number) }
 
   expect grid.is_finished()
-  expect grid.done.all(lease => lease.rectangle.pairs() <= limit)
+  expect grid.done.all(lease => lease.rectangle.pairs() <= piece_limit)
   expect grid.done.sum(lease => lease.rectangle.pairs()) == seen.shots * seen.defense
   for shot in 0..seen.shots {
     for defense in 0..seen.defense {

@@ -42,9 +42,11 @@ pub type Roster {
   // No two leases share a number, and a lease's rectangle spans the same rows for ever.
   claim @grants.size == @next_lease
   claim every _, group in @groups { group.agrees_with(@grants) }
-  // Each grid has the limit that the user chose.
+  // Each grid has the limits that the user chose.
   claim every _, group in @groups {
-    group.grid.home == @home and group.grid.limit == @cluster.limit
+    group.grid.home == @home
+      and group.grid.limit == @cluster.limit
+      and group.grid.piece_limit == @cluster.piece_limit()
   }
   // A grid counts only rows that are here. Unless it's due for revising, it counts them all, and
   // its estimate is exact once both tables are read.
@@ -102,7 +104,7 @@ spec fn keeps_grids(
     if before.get(key) is some(earlier) {
       identical(group.grid, earlier.grid)
     } else {
-      group.grid.is_blank(home, cluster.limit)
+      group.grid.is_blank(home, cluster.limit, cluster.piece_limit())
     }
   }
 }
@@ -176,7 +178,10 @@ spec fn marks_changes(
 }
 
 fn Group.new(home: WorkerId, cluster: Cluster) -> Group {
-  Group { rows: Rows {}, grid: Grid.new(home, cluster.limit, cluster.tables) }
+  Group {
+    rows: Rows {},
+    grid: Grid.new(home, cluster.limit, cluster.piece_limit(), cluster.tables),
+  }
 }
 
 // Reshapes the grid of each key that has new rows, or of every key once the last row is in.
@@ -208,9 +213,10 @@ fn Roster.revise_group(edit self, key: Key, edit out: Outbox) {
   edit group = @groups[key]
   sizes = estimate.sizes(group.rows.counts(), @scanned, @cluster.tables)
   rectangles_before = group.grid.waiting.size
-  was_heavy = group.grid.is_heavy()
+  needed_cutting = group.grid.needs_cutting()
   group.grid.reshape(sizes)
-  if group.grid.waiting.size != rectangles_before and (was_heavy or group.grid.is_heavy()) {
+  if group.grid.waiting.size != rectangles_before
+      and (needed_cutting or group.grid.needs_cutting()) {
     out.note(:reshaped(key, sizes.estimate, group.grid.waiting.size))
   }
 }

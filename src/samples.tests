@@ -59,12 +59,15 @@ type Troubles = List<Trouble> where it.size <= 8
 
 type Reach { low: Int, width: Int } where -20 <= low <= 20, 0 <= width <= 20
 
+type Piece = Int where 1 <= it <= 40
+
 // All that a test needs for one generated run.
 pub type Trial {
   shots: Streaks,
   defense: Streaks,
   setup: Setup,
   reach: Reach?,
+  piece: Piece?,
   troubles: Troubles,
   seed: Int,
 }
@@ -73,7 +76,8 @@ pub fn Trial.input(self) -> Rows { rows(letters(@shots), letters(@defense)) }
 
 pub fn Trial.cluster(self) -> Cluster {
   within = @reach.map(reach => Window { low: reach.low, high: reach.low + reach.width })
-  Cluster { ..@setup.cluster(@input()), window: within }
+  piece = @piece.map(pairs => min(pairs, @setup.limit))
+  Cluster { ..@setup.cluster(@input()), window: within, piece }
 }
 
 fn letters(streaks: Streaks) -> Text {
