@@ -36,6 +36,7 @@ data Join {
   keep: Keep?,               // also write these tables' unmatched rows
   workers: WorkerCount = 8,  // simulated workers
   limit: Limit = 5000,       // spread a key whose estimated pairs exceed this
+  piece: Limit?,             // the most pairs in one rectangle, up to the limit
   speed: Speed = 200,        // pairs that a worker compares in a tick
   delay: Delay = 3,          // the most ticks that a message takes
   loss: LossPercent = 5,     // percent of messages that are lost
@@ -44,7 +45,7 @@ data Join {
   slowdowns: u16 = 2,        // times that a worker slows down for a while
   seed: Int = 1,             // the same seed gives the same run
   trace: Bool,               // print each decision and fault before the report
-}
+} where (piece else limit) <= limit, "--piece is above --limit"
 
 Command is cli.Cli
 Generate is cli.Cli
@@ -110,6 +111,7 @@ fn join(shots_file: cli.File, defense_file: cli.File, options: Join) {
     delay: options.delay,
     tables: input.counts(),
     window: wanted.window?.bounds,
+    piece: options.piece,
   }
 
   faults = Faults {

@@ -187,7 +187,8 @@ test "two columns of one name are refused, but a plain join keeps unnamed ones" 
       == "the joined table would have two columns named defense_id"
     expect refusal("game,,\n", "game\n", "--on game")
       == "the joined table would have two columns named shot_"
-    expect joined("player,,\nAda,1,2\n", "player\nAda\n", "").0 == "player,shot_,shot_\nAda,1,2\n"
+    expect joined("player,,\nAda,1,2\n", "player\nAda\n", each("", "--piece 1")).0
+      == "player,shot_,shot_\nAda,1,2\n"
   })
 }
 
@@ -279,6 +280,42 @@ test "--keep refuses any other value, and a key column named found_in" with scen
   })
 }
 
+test "--piece cuts a key that's under the limit, and its home joins every piece" with scenarios {
+  with_tool(() => {
+    (out, printed) = joined(
+      "player\n" + "a\n".repeat(12),
+      "player\n" + "a\n".repeat(6),
+      "--workers 2 --limit 72 --piece 36 --trace {calm}",
+    )
+    expect out == "player\n" + "a\n".repeat(72)
+    expect printed.lines()[..3] == [
+      "tick 1: worker 0 expects a to be 12 x 6, and reshapes what's waiting into 2 rectangles",
+      "tick 1: worker 0 lends a [6..12 x 0..6] to worker 0",
+      "tick 1: worker 0 lends a [0..6 x 0..6] to worker 0",
+    ]
+    expect printed.contains("No player was spread. The limit is 72 pairs.")
+  })
+}
+
+test "--piece takes only a whole number from 1 up to the limit" with scenarios {
+  with_tool(() => {
+    (one, other) = ("player,zone\nAda,rim\n", "player,action\nAda,block\n")
+    for bad in [" 0", " -1", " 1.5", " 1,000", " many", " 99999999999999999999", "=", ""] {
+      expect refusal(one, other, "--piece{bad}").contains("--piece")
+    }
+
+    for options in ["--limit 7 --piece 8", "--piece 8 --limit 7", "--piece 5001"] {
+      expect refusal(one, other, options).contains("--piece is above --limit")
+    }
+
+    for options in ["--piece 1", "--piece 5000", "--piece 5001 --limit 5001"] {
+      expect joined(one, other, options).0 == "player,shot_zone,defense_action\nAda,rim,block\n"
+    }
+
+    expect run_command("join --help").stdout.contains("--piece N")
+  })
+}
+
 // Keys are drawn from few cells, so that rows often share one.
 table Piece | text: Str {
   blank     | ""
@@ -290,7 +327,8 @@ data Sample { team: Piece, name: Piece, second: Second?, note: Odd }
 type Second = Int where -2 <= it <= 2
 type Samples = List<Sample> where it.size <= 10
 
-data Asked { is_on_both: Bool, bounds: (Second, Second)?, keep: Keep?, seed: u8 }
+data Asked { is_on_both: Bool, bounds: (Second, Second)?, keep: Keep?, piece: PieceSize?, seed: u8 }
+type PieceSize = Int where 1 <= it <= 2
 
 fn Sample.second_text(self) -> Text { @second.map(second => "{second}") else "" }
 
@@ -317,6 +355,7 @@ fn Asked.options(self) -> Text {
   }
 
   if @keep is some(keep) { options += " --keep {keep.name}" }
+  if @piece is some(pairs) { options += " --piece {pairs}" }
   options + " --workers 3 --limit 2 --speed 1 --loss 30 --repeats 30 --seed {@seed}"
 }
 
