@@ -297,6 +297,56 @@ test "--piece cuts a key that's under the limit, and its home joins every piece"
   })
 }
 
+test "--piece halves a rectangle until it fits, and the third line says how large" with scenarios {
+  (piece, most) = each((4, 4), (3, 2))
+  with_tool(() => {
+    (out, printed) = joined(
+      "player,zone\n" + "Ada,rim\n".repeat(4),
+      "player,action\n" + "Ada,block\n".repeat(2),
+      "--limit 7 --piece {piece} --workers 1 --loss 0 --crashes 0 --slowdowns 0",
+    )
+    expect out == "player,shot_zone,defense_action\n" + "Ada,rim,block\n".repeat(8)
+    expect printed.lines()[2..4] == ["Most comparisons in one rectangle: {most}.", ""]
+  })
+}
+
+test "--piece 1 gives out single pairs, through losses, repeats and crashes" with scenarios {
+  with_tool(() => {
+    (out, printed) = joined(
+      "player,zone\n" + "Ada,rim\n".repeat(3),
+      "player,action\n" + "Ada,block\n".repeat(3),
+      "--limit 2 --piece 1 --workers 4 --loss 30 --repeats 50 --crashes 6 --seed 7",
+    )
+    expect out == "player,shot_zone,defense_action\n" + "Ada,rim,block\n".repeat(9)
+    expect printed.lines()[2] == "Most comparisons in one rectangle: 1."
+  })
+}
+
+test "with a window, --piece counts the pairs compared" with scenarios {
+  with_tool(() => {
+    (out, printed) = joined(
+      "player,second\nAda,10\nAda,50\nAda,50\n",
+      "player,second\nAda,99\nAda,10\n",
+      "--limit 4 --piece 4 --window second=0..0 --keep shots "
+        + "--workers 1 --loss 0 --crashes 0 --slowdowns 0",
+    )
+    expect out
+      == "player,shot_second,defense_second,found_in\nAda,10,10,both\nAda,50,,shots\nAda,50,,shots\n"
+    expect printed.lines()[2] == "Most comparisons in one rectangle: 4."
+  })
+}
+
+test "the third line says 0 if there was no rectangle, and has commas" with scenarios {
+  with_tool(() => {
+    (out, printed) = joined("player,zone\nAda,rim\n", "player,action\nBo,steal\n", "--piece 10")
+    expect out == "player,shot_zone,defense_action\n"
+    expect printed.lines()[2] == "Most comparisons in one rectangle: 0."
+    both = "player\n" + "a\n".repeat(40)
+    expect joined(both, both, "--piece 2000").1.lines()[2]
+      == "Most comparisons in one rectangle: 1,600."
+  })
+}
+
 test "--piece takes only a whole number from 1 up to the limit" with scenarios {
   with_tool(() => {
     (one, other) = ("player,zone\nAda,rim\n", "player,action\nAda,block\n")
@@ -405,6 +455,12 @@ test "any options agree with nested loops" (shots: Samples, defense: Samples, as
     expect printed.lines()[0].contains(" into {pairs.size} pairs,")
     expect printed.lines()[1]
       == "Unmatched shots: {lone_shots.size}. Unmatched defensive events: {lone_events.size}."
+    if asked.piece is some(piece) {
+      most = figure(printed.replace(".", ""), "Most comparisons in one rectangle:")
+      expect min(pairs.size, 1) <= most <= piece
+    } else {
+      expect printed.lines()[2] == ""
+    }
   })
 }
 

@@ -29,11 +29,16 @@ fn unit_of(cluster: Cluster) -> Unit {
 
 pub fn text(wanted: Query, cluster: Cluster, outcome: Outcome) -> Text {
   pairs = outcome.parts.sum(part => part.pairs.size)
-  summary = "Joined {cluster.tables.shots.with_commas()} shots and "
+  var summary = "Joined {cluster.tables.shots.with_commas()} shots and "
     + "{cluster.tables.defense.with_commas()} defensive events into {pairs.with_commas()} pairs, "
     + "in {outcome.ticks.with_commas()} ticks.\n"
     + "Unmatched shots: {outcome.unmatched.shots.size.with_commas()}. "
     + "Unmatched defensive events: {outcome.unmatched.defense.size.with_commas()}.\n"
+  if cluster.piece is not none {
+    most = outcome.counted.largest_rectangle
+    summary += "Most comparisons in one rectangle: {most.with_commas()}.\n"
+  }
+
   sections = [
     summary,
     spread_keys(wanted, cluster, outcome),

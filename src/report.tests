@@ -185,6 +185,16 @@ fn Watched.fault_lines(self) -> List<Text> {
   ]
 }
 
+fn Watched.piece_lines(self) -> List<Text> {
+  if @cluster.piece is none { return [] }
+  sizes = @events.filter_map(((_, event)) => {
+    :lent(_, lease, _) = event else return none
+    lease.rectangle.pairs()
+  })
+
+  ["Most comparisons in one rectangle: {sizes.max() else 0}."]
+}
+
 // Compares the lines without their layout or order, which main.tests checks.
 fn Watched.check_report(self) {
   pairs = @keys().sum(name => @pairs_of(name))
@@ -200,8 +210,12 @@ fn Watched.check_report(self) {
   lone_shots = @input.shots.size - Set.of(rows.map(pair => pair.shot.number)).size
   lone_events = @input.defense.size - Set.of(rows.map(pair => pair.defense.number)).size
   unmatched = "Unmatched shots: {lone_shots}. Unmatched defensive events: {lone_events}."
-  expected =
-    [summary, unmatched] + @key_lines() + @load_lines(pairs) + @copying_lines() + @fault_lines()
+  expected = [summary, unmatched]
+    + @piece_lines()
+    + @key_lines()
+    + @load_lines(pairs)
+    + @copying_lines()
+    + @fault_lines()
   printed = text(Query {}, @cluster, @outcome).replace(",", "")
   lines =
     printed.lines().filter(line => not line.is_empty()).map(line => line.words().list().join(" "))
@@ -220,6 +234,7 @@ test "so does the report of a run with every kind of trouble" {
   cluster = Cluster {
     ..samples.cluster(4, 40, input),
     window: each(none, Window { low: -3, high: 0 }),
+    piece: each(none, 30),
   }
 
   var fates = Set<Fate>(), divided = 0, reassigned = 0

@@ -20,7 +20,8 @@ pub type Tally {
   pub readonly by_key: Map<Key, KeyTally> = Map(),
   pub readonly rows_to_homes: Int = 0,
   pub readonly rows_to_joiners: Int = 0,
-  pub readonly rows_accepted: Int = 0,  // the rows of the accepted rectangles that left home
+  pub readonly rows_accepted: Int = 0,      // the rows of the accepted rectangles that left home
+  pub readonly largest_rectangle: Int = 0,  // the most pairs that any worker was given at once
   pub readonly crashes: Int = 0,
   pub readonly slowdowns: Int = 0,
   pub readonly reassigned: Int = 0,
@@ -37,6 +38,10 @@ pub type Tally {
     load.rows_sent_to_it
       == @letters.sum(letter => if letter.to == id { rows_copied(letter) } else { 0 })
   }
+  // The largest rectangle is one that a worker was given, unless none was.
+  claim every letter in @letters { pairs_given(letter) <= @largest_rectangle }
+  claim @largest_rectangle == 0
+    or any letter in @letters { pairs_given(letter) == @largest_rectangle }
   // Each event is counted once, for the right worker or key.
   claim every id, load in @loads {
     load.pairs_compared == @notes.sum(note => pairs_compared_by(id, note))
@@ -60,6 +65,11 @@ pub spec fn rows_copied(letter: Letter) -> Int {
   } else {
     0
   }
+}
+
+// The pairs that a letter asks its receiver to compare.
+pub spec fn pairs_given(letter: Letter) -> Int {
+  if letter.message is :assign(_, rows) { rows.shots.size * rows.defense.size } else { 0 }
 }
 
 spec fn pairs_compared_by(worker: Int, note: Note) -> Int {
@@ -110,6 +120,11 @@ pub fn Tally.watch(edit self, out: Outbox) {
 
 fn Tally.count_letter(edit self, letter: Letter) {
   @letters = proof_only(@letters + [letter])
+  if letter.message is :assign(_, rows) {
+    @largest_rectangle = max(@largest_rectangle, rows.counts().pairs())
+  }
+
+  // A worker's letters to itself copy no rows.
   if letter.from == letter.to { return }
   match letter.message {
     :batch(_, rows, _) => {

@@ -1,4 +1,5 @@
 import ./machine { Mishap }
+import ./rectangle { Counts }
 import ./samples
 import ./simulation { Faults }
 
@@ -43,4 +44,15 @@ test "a long crash wastes the copy, and leaves the home with all the work" {
 test "a slowdown is counted, with the division that it causes" {
   (counted, _) = tally_of(:slowdown, 20)
   expect (counted.slowdowns, counted.divided, counted.rows_taken_back()) == (1, 1, 12)
+}
+
+test "the largest rectangle counts though it was taken back, wherever it went" {
+  var counted = Tally.new(2), out = Outbox { worker: 0 }
+  to = each(0, 1)
+  out.send(1, :batch(0, samples.rows("aaaaa", "aaaaa"), Counts { shots: 5, defense: 5 }))
+  out.send(to, :assign(0, samples.rows("aaaa", "aaa")))
+  out.send(to, :cancel(0))
+  out.send(to, :assign(1, samples.rows("aa", "aaa")))
+  counted.watch(out)
+  expect counted.largest_rectangle == 12
 }
