@@ -220,7 +220,8 @@ fn Home.lend_heavy(edit self, now: Tick, edit out: Outbox) {
 // A worker is lent enough to stay busy while it waits for more. The rest is held back, so that it
 // can still be reshaped, and so that it goes to whoever finishes first.
 fn Home.has_room(self, worker: WorkerId) -> Bool {
-  @memory.peers[worker].pairs_lent < max(@cluster.limit, @cluster.speed * @cluster.round_trip())
+  @memory.peers[worker].pairs_lent
+    < max(@cluster.piece_limit(), @cluster.speed * @cluster.round_trip())
 }
 
 // Ties rotate. Otherwise the same few workers would get every rectangle that's ready while the
