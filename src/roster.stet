@@ -42,6 +42,10 @@ pub type Roster {
   // No two leases share a number, and a lease's rectangle spans the same rows for ever.
   claim @grants.size == @next_lease
   claim every _, group in @groups { group.agrees_with(@grants) }
+  // No lease was ever for more pairs than the user allows in a rectangle.
+  claim every grant in @grants {
+    grant.rows.shots.size * grant.rows.defense.size <= @cluster.piece_limit()
+  }
   // Each grid has the limits that the user chose.
   claim every _, group in @groups {
     group.grid.home == @home

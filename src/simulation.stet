@@ -50,6 +50,12 @@ pub fn run<E>(
     unmatched.have_no_partner(result.unmatched, input, cluster.window)
   }
 
+  // No worker is ever given more pairs in a rectangle than the user asked for, or than the limit.
+  claim if succeeds {
+    world.give_at_most(result.counted.letters, cluster.piece else cluster.limit)
+      and result.counted.largest_rectangle <= (cluster.piece else cluster.limit)
+  }
+
   wires = Network.new(cluster.delay, faults.network, random.new(faults.seed))
   mishaps = faults.mishaps.group_by(mishap => (mishap.at, mishap.worker))
   var whole = World.new(cluster, input, wires), now = 0

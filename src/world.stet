@@ -52,6 +52,11 @@ pub type World {
 
 spec fn World.rosters(self) -> [Roster] { @machines.map(each => each.worker.home.roster) }
 
+// Whether no letter gave a worker a rectangle of more than so many pairs.
+pub spec fn give_at_most(letters: [Letter], pairs: Int) -> Bool {
+  every letter in letters { tally.pairs_given(letter) <= pairs }
+}
+
 pub fn World.new(cluster: Cluster, input: Rows, take wires: Network) -> World {
   require cluster.tables == input.counts()
   proved require wires.posted.is_empty()
