@@ -1,5 +1,5 @@
 #!/bin/sh
-# Compares --on, --window and --keep with awk, on README.md's examples and on a whole season.
+# Compares --on, --window, --keep and --piece with awk, on README.md's examples and on a whole season.
 set -eu
 export LC_ALL=C
 
@@ -44,6 +44,7 @@ rough="--limit 20 --loss 40 --repeats 50 --crashes 20 --slowdowns 20 --seed 3"
 expected_lines 2 0 0 > expected
 check --on player,game
 check --on player,game $rough
+check --on player,game $rough --piece 3
 expected_lines 1 -2 0 > expected
 check --on player --window game=-2..0
 check --window game=-2..0 $rough
@@ -54,3 +55,11 @@ expected_lines 2 0 0 > expected
 check --on player,game
 expected_lines 1 0 0 > expected
 check --window game=0..0
+
+# Smaller rectangles give the same lines, and crashes throw away far less of the work.
+wasted() { tr -d , < report | awk '/^[0-9]+ / { wasted += $3 } END { print wasted }'; }
+check --window game=0..0 --workers 16 --crashes 20 --limit 500000
+without_piece=$(wasted)
+check --window game=0..0 --workers 16 --crashes 20 --limit 500000 --piece 20000
+test "$(sed -n 3p report | tr -cd 0-9)" -le 20000
+test "$(wasted)" -lt $((without_piece / 10))
