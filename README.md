@@ -32,7 +32,35 @@ million pairs took 11 seconds and 1.5 GB.
 Extreme options are slow on large tables. On 450,000 rows that take about a second by default,
 `--workers 1000` took 28 seconds and 4 GB, `--delay 20000` took 70 seconds, and `--loss 99` took 7
 minutes. A tiny limit is slow too, since each new estimate redraws all of a star's waiting
-rectangles: 47 million pairs took 6 seconds by default, and 82 with `--limit 20`.
+rectangles: 47 million pairs took 6 seconds by default, and 82 with `--limit 20`. A tiny `--piece`
+is about as slow as a limit of that size.
+
+## Choosing the size of a rectangle
+
+A rectangle can have as many pairs as `--limit`. Large ones copy fewer rows, but a crash throws more
+work away. With **`--piece N`**, from 1 up to the limit, no worker is given a rectangle of more than
+N pairs. The limit still decides which keys are spread, so a key between the two is cut up and
+joined at its home. The table has the same lines, though their order may differ. It works with the
+three options of the next section, and with a window N counts pairs compared.
+
+    tmp/main generate tmp/season_shots.csv tmp/season_defense.csv \
+      --shot-rows 24000 --defense-rows 12000
+    tmp/main join tmp/season_shots.csv tmp/season_defense.csv --out tmp/joined.csv \
+      --workers 16 --crashes 20 --limit 500000 --piece 20000
+
+The report gains a third line, for the largest rectangle that any worker was given, even if it was
+later taken back:
+
+    Most comparisons in one rectangle: 19,947.
+
+Smaller rectangles waste less work, but a star's rows are copied more often. On that season:
+
+| Options                         | Pairs wasted | Rows sent between workers |
+|---------------------------------|-------------:|--------------------------:|
+| `--limit 500000`                |    3,999,701 |                   299,457 |
+| `--limit 500000 --piece 100000` |      900,567 |                   426,044 |
+| `--limit 500000 --piece 20000`  |      141,697 |                   840,025 |
+| the default limit of 5,000      |       47,872 |                 1,522,855 |
 
 ## Choosing what matches
 
@@ -80,15 +108,16 @@ All workers follow the same rules (src/worker.stet), and none is in charge. Each
    key's *home*, a worker chosen by a hash of the key.
 2. **Home** (src/roster.stet, src/grid.stet, src/home.stet). It numbers each key's rows as they
    arrive, so that the key's pairs form a rectangle, and estimates its final size from how much
-   has been read. Over the limit, it halves the rectangle across its longer side until the pieces
-   fit. A piece is lent to the least loaded worker once its rows have arrived, and the pieces still
-   waiting are redrawn with each new estimate. A silent worker's rectangles are reassigned, and a
-   slow one's are divided. Each loan has a new number, and a result counts only if its loan is open.
+   has been read. Over `--piece`, or else the limit, it halves the rectangle across its longer side
+   until the pieces fit. Once a piece's rows have arrived, it's lent to the least loaded worker if
+   the key is over the limit, and joined at home if not. The pieces still waiting are redrawn with
+   each new estimate. A silent worker's rectangles are reassigned, and a slow one's are divided.
+   Each loan has a new number, and a result counts only if its loan is open.
 3. **Joiner** (src/joiner.stet). It compares the rows that it's sent, and saves the pairs that fit
    the window (src/window.stet). The joined table is the results that the homes accepted.
 
 Once the join has ended, src/unmatched.stet finds the rows that are in none of those results. That
-takes no messages or ticks. src/query.stet reads the three options above.
+takes no messages or ticks. src/query.stet reads `--on`, `--window` and `--keep`.
 
 src/protocol.stet lists the messages. src/world.stet puts the workers on the machines of
 src/machine.stet and the network of src/network.stet, and src/simulation.stet runs it to the end.
@@ -110,11 +139,17 @@ fault, but say nothing of a run that panics or never ends.
 - **Unmatched rows (7).** A run's unmatched rows are just the input rows that are in none of its
   pairs, each once. They're also just those that match no row of the other table. The proof stops
   at the two lists in memory.
-- **The limit (2).** A rectangle is lent away from home, cut or divided only while its key's
-  estimate exceeds the limit, and none that's lent has more pairs than the limit. Each revision sets
-  the estimate to the key's share of the rows that the home knows were read, scaled to each whole
-  table and rounded down. So it's exact after the last, and before that it's too high only if the
-  key had more than its true share of those rows.
+- **The limit (2).** A rectangle is lent away from home or divided only while its key's estimate
+  exceeds the limit, and none that's lent has more pairs than the limit. Reshaping cuts only what's
+  expected to exceed `--piece`, or without it the limit. Each revision sets the estimate to the
+  key's share of the rows that the home knows were read, scaled to each whole table and rounded
+  down. So it's exact after the last, and before that it's too high only if the key had more than
+  its true share of those rows.
+- **The piece (8, 9).** No letter of a whole run gives a worker a rectangle of more pairs than
+  `--piece`, even a home's letter to itself (`run` again). The figure for the report's third line is
+  the size of the largest rectangle in those letters, or 0 if there's none. The two proofs of rules
+  1 and 7 hold for any piece, so the pairs and the unmatched rows don't depend on it. These proofs
+  start at the parsed option, and stop in memory.
 - **The longer side (3).** Every cut, in reshaping or dividing, halves the longer side as measured
   within the estimate, and leaves the other whole. No other change to a grid splits a rectangle.
 - **Only the rows needed (4).** Every letter that lends a rectangle, first or again, goes to that
@@ -148,4 +183,7 @@ program would panic and write no table.
   two rows get one key only if each of its cells is equal, and that unmatched rows are written once
   and in their place. Generated files and options are compared with nested loops, and
   test/options.sh compares the examples above, and a whole season, with awk.
+- Reading `--piece` and refusing a bad one, printing the third line, and that the lines written are
+  the same with it (9). The scripts compare them with `join` and awk, and check on a season that
+  it wastes less work.
 - That a refused command changes no file that was there, and that the report stays out of the table.
