@@ -126,64 +126,56 @@ src/proofs/ and src/counting.stet hold only lemmas.
 ## What's proved, and what's tested
 
 The numbers are those of the rules in NOTES.md. The proofs cover every input, option, seed and
-fault, but say nothing of a run that panics or never ends.
+fault. They start once the files and options have been read, and stop at the results in memory, so
+all reading and writing is only tested. They say nothing of a run that panics or never ends.
 
 **Proved**
 
-- **Exactly once (1).** The joined table of a whole run pairs each input shot once with each event
-  that has its key and fits the window, and with no other (`run` in src/simulation.stet). On the
-  way, each row is appended once to its own key and never moves, each pair is in exactly one
-  rectangle, and the result collected for an accepted loan is the pairs of that loan's rectangle
-  that fit. No job or saved result has a pair that fails the window. The proof starts at the parsed
-  rows, with their keys and values, and stops at the pairs in memory.
-- **Unmatched rows (7).** A run's unmatched rows are just the input rows that are in none of its
-  pairs, each once. They're also just those that match no row of the other table. The proof stops
-  at the two lists in memory.
-- **The limit (2).** A rectangle is lent away from home or divided only while its key's estimate
-  exceeds the limit, and none that's lent has more pairs than the limit. Reshaping cuts only what's
-  expected to exceed `--piece`, or without it the limit. Each revision sets the estimate to the
-  key's share of the rows that the home knows were read, scaled to each whole table and rounded
-  down. So it's exact after the last, and before that it's too high only if the key had more than
-  its true share of those rows.
-- **The piece (8, 9).** No letter of a whole run gives a worker a rectangle of more pairs than
-  `--piece`, even a home's letter to itself (`run` again). The figure for the report's third line is
-  the size of the largest rectangle in those letters, or 0 if there's none. The two proofs of rules
-  1 and 7 hold for any piece, so the pairs and the unmatched rows don't depend on it. These proofs
-  start at the parsed option, and stop in memory.
-- **The longer side (3).** Every cut, in reshaping or dividing, halves the longer side as measured
-  within the estimate, and leaves the other whole. No other change to a grid splits a rectangle.
-- **Only the rows needed (4).** Every letter that lends a rectangle, first or again, goes to that
-  loan's worker and has exactly the rows that the rectangle spans. Every batch has exactly those of
-  its chunk's rows that belong at the home that it goes to.
-- **The report's counts (6).** The rows sent to homes, to each worker and in all are those in the
-  letters that the network was given. Messages are counted just when the network sends, loses or
-  repeats them. The workers' kept work adds up to the pairs compared for the accepted results, and
-  with no window that's the joined table. Each turn notes just the pairs that it compared, and each
-  loan is noted with the estimate that it was made on. Each note that reaches the tally is counted
-  once, for the right worker or key. The proofs stop at those numbers.
+- **Exactly once (1).** Each shot is paired once with each event that has its key and fits the
+  window, and with no other, however the rectangles are divided or reassigned.
+- **Unmatched rows (7).** The unmatched rows are just those that are in no pair, and just those that
+  match no row of the other table. Each is listed once.
+- **The limit (2).** A rectangle is lent away from home, or divided for a slow worker, only while
+  its key's latest estimate exceeds the limit.
+- **The estimate (2).** Each revision takes the key's share of the rows that its home knows were
+  read, and scales it to the whole tables. The last revision is exact. An earlier one is too high
+  only if the key had more than its true share of those rows, and then a small key may be spread.
+- **The piece (8, 9).** No worker, not even the key's home, is given a rectangle of more pairs than
+  `--piece`, or without it the limit. Reshaping cuts only rectangles that are expected to exceed
+  that size. The pairs and the unmatched rows are the same whatever the piece.
+- **The longer side (3).** Every cut halves a rectangle's longer side, and leaves the other whole.
+  While rows are still arriving, the sides are measured by the estimate.
+- **Only the rows needed (4).** A scanned row is sent only to its key's home. A worker that's lent a
+  rectangle is sent exactly that rectangle's rows.
+- **Some of the report's counts (6).** These are counted correctly:
+  - the rows sent to homes, to each worker and in all;
+  - the messages that the network sent, lost and repeated;
+  - the largest rectangle that any worker was given, or 0 if there was none;
+  - the total of the workers' kept work, which with no window is the number of pairs joined.
 
-**Checked on every run.** Each grid is finished, and each accepted result is on its worker's disk,
-before the table is put together. Exactly once relies on these two checks: if either failed, the
-program would panic and write no table.
+The claims about a whole run are on `run`, in src/simulation.stet.
+
+**Checked on every run.** Before the table is put together, the program checks that every key is
+finished, and that each accepted result is on its worker's disk. Exactly once relies on these two
+checks: if either failed, the program would panic and write no table.
 
 **Only tested**
 
-- That the join ends (5) and doesn't panic, and that the load is even. The tests compare whole runs
-  with nested loops, on generated tables and faults, at 99% loss, and with a crash of each worker at
-  each tick of a small run. They check the load only on a network that loses little.
-- The rest of the report (6): that kept pairs are credited to the worker who made them, that
-  crashes, slowdowns, reshapes and the ends of loans are noted when they happen, that every note
-  reaches the tally, the split of rows into kept, taken back and sent again, the keys' sizes and
-  rectangles, "pairs if not spread", the percentages, and that each number is printed in its place.
-  src/report.tests works out the whole report again from the letters and notes of generated runs.
-- Reading and writing CSV, and that the options reach the simulation. Generated files with blank,
-  padded and quoted names are compared with nested loops. The scripts in test/ compare the built
-  program with Unix's `join`, and run 450,000 rows through it.
-- Reading `--on`, `--window` and `--keep` and refusing bad ones, reading a window's values, that
-  two rows get one key only if each of its cells is equal, and that unmatched rows are written once
-  and in their place. Generated files and options are compared with nested loops, and
-  test/options.sh compares the examples above, and a whole season, with awk.
-- Reading `--piece` and refusing a bad one, printing the third line, and that the lines written are
-  the same with it (9). The scripts compare them with `join` and awk, and check on a season that
-  it wastes less work.
+- That the join ends (5) and doesn't panic. The tests compare whole runs with nested loops, on
+  generated tables and faults, at 99% loss, and with a crash of each worker at each tick of a small
+  run.
+- That a key over the limit does get spread, and that the load is even. The tests check the load
+  only on a network that loses little.
+- The rest of the report (6): each worker's kept and wasted work, the table of spread keys, the
+  split of rows into kept, taken back and sent again, the counts of crashes, slowdowns and
+  rectangles reassigned or divided, "pairs if not spread", and the percentages. So is the last step
+  for every number, proved or not: that it reaches the report and is printed in its place.
+  src/report.tests works out the whole report again from the messages and events of generated runs.
+- Reading and writing CSV: that two rows get one key only if each of its cells is equal, that a
+  window's values are read correctly, and that each pair and unmatched row is written once, in its
+  place, with or without `--piece` (9). Generated files and options, with blank, padded and quoted
+  names, are compared with nested loops. The scripts in test/ compare the built program with Unix's
+  `join` and with awk, on the examples above, a whole season and 450,000 rows.
+- That each option is read correctly and takes effect, and that a bad one is refused. A script
+  checks on a season that `--piece` wastes less work.
 - That a refused command changes no file that was there, and that the report stays out of the table.
