@@ -366,6 +366,18 @@ test "--piece takes only a whole number from 1 up to the limit" with scenarios {
   })
 }
 
+test "a second --window, --on or --keep is refused" with scenarios {
+  (options, name) = each(
+    ("--window game=0..0 --window second=-24..0", "--window"),
+    ("--on player --on game", "--on"),
+    ("--keep shots --keep defense", "--keep"),
+  )
+  with_tool(() => {
+    expect refusal("player,game,second\nAda,1,100\n", "player,game,second\nAda,2,90\n", options)
+      == "{name} was given twice (see --help)"
+  })
+}
+
 // Keys are drawn from few cells, so that rows often share one.
 table Piece | text: Str {
   blank     | ""
