@@ -378,6 +378,52 @@ test "a second --window, --on or --keep is refused" with scenarios {
   })
 }
 
+// Each option in a command's help that takes a value: its names, and the word for its value.
+fn options_of(command: Str) -> List<(List<Text>, Text)> {
+  run_command("{command} --help").stdout.lines().filter_map(line => {
+    if not line.starts_with("  -") { return none }
+    words = line.trim().cut_text("  ").0.words().map(word => "{word.trim_suffix(",")}")
+    value = try words.first_where(word => not word.starts_with("-"))
+    (words.filter(word => word.starts_with("-")), value)
+  })
+}
+
+table value_like(word: Str) -> Str {
+  "N"       => "3"
+  "PATH"    => "new"
+  "COLUMNS" => "player"
+  "NAME"    => "both"
+  else      => "game=0..0"
+}
+
+test "any option that takes a value is refused the second time, by either name" with scenarios {
+  (command, rest) = each(("generate", "shots defense"), ("join", "shots defense -o new"))
+  with_tool(() => {
+    options = options_of(command)
+    expect options.size >= 6
+    for (names, word) in options {
+      value = value_like(word)
+      for first in names {
+        for second in names {
+          result = run_command("{command} {first} {value} {second} {value} {rest}")
+          expect result.exit_code == 2 and result.stdout == ""
+          expect names.any(name => result.stderr.starts_with("starjoin: {name} was given twice"))
+          expect read_file("shots") == shots_csv and read_file("defense") == defense_csv
+          expect read_file("new") is none
+        }
+      }
+    }
+  })
+}
+
+test "a flag may be given twice" with scenarios {
+  with_tool(() => {
+    once = run_command("join shots defense -o out --trace")
+    expect once.exit_code == 0 and once.stdout.starts_with("tick ")
+    expect run_command("join shots defense -o out --trace --trace") == once
+  })
+}
+
 // Keys are drawn from few cells, so that rows often share one.
 table Piece | text: Str {
   blank     | ""
