@@ -15,6 +15,7 @@ None.
    and, if kept, written once, however many rectangles it was copied to.
 8. With `--piece N`, no worker is ever given a rectangle of more than N pairs.
 9. The joined table has the same lines with `--piece` as without it, though their order may differ.
+10. No option is silently ignored in favor of another value for it.
 
 ## Other rules that a user would notice
 
@@ -32,6 +33,10 @@ None.
   messages are lost, so that the join can end.
 - A run with none of `--on`, `--window` and `--keep` takes a table with several unnamed columns, with
   or without `--piece`, though that gives the joined table two columns of one name.
+
+### Options
+- In both commands, exit 2 refuses an option that takes a value and is given twice, even with the
+  same value. `-o` and `--out` are one option. `--trace` may be repeated.
 
 ### Matching
 - Two rows share a key when each of the `--on` cells is equal, byte for byte. Blank equals blank.

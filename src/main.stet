@@ -172,7 +172,7 @@ fn report_error(exit_code: u8, message: Str) -> u8 {
 }
 
 fn main() -> u8 {
-  command = cli.read<Command>("starjoin") catch e { return cli.report(e) }
+  command = cli.read<Command>("starjoin", reject_repeats: true) catch e { return cli.report(e) }
   run(command) catch e {
     return match e {
       BadInput(problem) => report_error(2, problem.message)
