@@ -50,6 +50,16 @@ test "generate leaves a file alone that it's given for both tables" with scenari
   })
 }
 
+test "generate keeps the old shots if it can't write the defensive events" with scenarios {
+  second = each("missing/d.csv", "folder")
+  with_tool(() => {
+    write_file("folder/notes", "")
+    result = run_command("generate shots {second} --shot-rows 3")
+    expect result.exit_code == 3 and result.stdout == "" and result.stderr.contains(second)
+    expect read_file("shots") == shots_csv
+  })
+}
+
 test "join writes each matching pair once, even of rows that look alike" with scenarios {
   options = each("", "--limit 1 --workers 3 --loss 40 --repeats 40 --crashes 6", "--workers 1")
   with_tool(() => {
