@@ -557,7 +557,7 @@ test "join doesn't overwrite an input, and reports a failed write" with scenario
   })
 }
 
-// Two tables and a file that isn't one, another way to name each table, and names of nothing.
+// Two tables, another way to name each, a file that isn't one, names of nothing, and a folder.
 table Place   | path: Str {
   shots       | "shots"
   shots_again | "./shots"
@@ -566,6 +566,7 @@ table Place   | path: Str {
   notes       | "notes"
   unused      | "new"
   unreachable | "nowhere/new"
+  folder      | "folder"
 }
 
 type Request = generate(Place, Place) | join(Place, Place, Place)
@@ -577,19 +578,81 @@ fn command_line(request: Request) -> Text {
   }
 }
 
-test "a command that's refused changes no file that was there" (request: Request) with scenarios {
+fn all_files() -> Map<Text, List<u8>> { scenarios.main_host().edit_disk(disk => disk.files) }
+
+test "a command that's refused, or can't write a table, changes no file" (request: Request)
+    with scenarios {
   with_tool(() => {
     write_file("notes", "not a table\n")
+    write_file("folder/notes", "")
     scenarios.main_host().edit_disk(disk => {
       with Fs, Disk, FileInfo, FileControl = edit disk {
         file_details.make_symlink("defense", "link")
       }
     })
 
-    if run_command(command_line(request)).exit_code == 2 {
-      expect read_file("shots") == shots_csv and read_file("defense") == defense_csv
-      expect read_file("notes") == "not a table\n"
+    before = all_files()
+    if run_command(command_line(request)).exit_code != 0 { expect all_files() == before }
+  })
+}
+
+// The disk fails one change after so many, or has so much room in all, or for each file.
+type DiskTrouble = failing_change(Int) | room(Int) | room_per_file(Int)
+
+// Runs a command on a disk in trouble, and then on a sound one. Returns whether it failed.
+fn fails_cleanly(command: Str, trouble: DiskTrouble) -> Bool {
+  write_file("first", "the old first\n")
+  write_file("second", "the old second\n")
+  for name in ["new", "newer"] {
+    if read_file(name) is not none { scenarios.remove_file(name) }
+  }
+
+  before = all_files()
+  (free_bytes, max_file_size) = scenarios.main_host().edit_disk(disk => {
+    sound = (disk.free_bytes, disk.max_file_size)
+    match trouble {
+      :failing_change(after) => disk.failing_changes = [after]
+      :room(bytes) => disk.free_bytes = bytes
+      :room_per_file(bytes) => disk.max_file_size = bytes
     }
+
+    sound
+  })
+
+  exit_code = run_command(command).exit_code
+  after = all_files()
+  scenarios.main_host().edit_disk(disk => {
+    disk.failing_changes = []
+    disk.free_bytes = free_bytes
+    disk.max_file_size = max_file_size
+  })
+
+  expect run_command(command).exit_code == 0
+  expect (exit_code, after) == if exit_code == 0 { (0, all_files()) } else { (3, before) }
+  exit_code != 0
+}
+
+test "wherever the disk fails, a command writes all of its tables or changes no file"
+    with scenarios {
+  command = each(
+    "generate first second --shot-rows 8 --defense-rows 1",
+    "generate first second --shot-rows 1 --defense-rows 8",
+    "generate new second --shot-rows 8 --defense-rows 1",
+    "generate first new --shot-rows 8 --defense-rows 1",
+    "generate new newer --shot-rows 1 --defense-rows 8",
+    "join shots defense -o first",
+    "join shots defense -o new",
+  )
+  troubles: List<DiskTrouble> = each(
+    List.filled_by(20, step => DiskTrouble.failing_change(step)),
+    List.filled_by(20, step => DiskTrouble.room(25 * step)),
+    List.filled_by(20, step => DiskTrouble.room_per_file(25 * step)),
+  )
+  with_tool(() => {
+    failures = troubles.map(trouble => fails_cleanly(command, trouble))
+
+    // The troubles reach from the command's first change to beyond its last.
+    expect failures.has(true) and failures.last() == false
   })
 }
 
