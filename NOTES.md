@@ -16,6 +16,7 @@ None.
 8. With `--piece N`, no worker is ever given a rectangle of more than N pairs.
 9. The joined table has the same lines with `--piece` as without it, though their order may differ.
 10. No option is silently ignored in favor of another value for it.
+11. A command that's refused, or that can't write a table, leaves every file that was there as it was.
 
 ## Other rules that a user would notice
 
@@ -68,8 +69,13 @@ None.
 - The report lists the ten largest keys that were spread. `estimate` is the one at which a
   rectangle first left home, and `reshapes` counts the revisions that changed how many were waiting.
 - The report doesn't count rows or messages that a worker sends to itself.
-- `--out` may not be one of the inputs, and `generate` needs two different files. A command that's
-  refused changes no file that was there, though `generate` may have made its first one.
+- `--out` may not be one of the inputs, and `generate` needs two different files.
+- `generate` writes to a pipe or a device before it replaces a file, and what went there isn't taken
+  back. A name such as /dev/stdout or /dev/fd/3 counts as a device, wherever it leads.
+- A command that fails leaves no new file either, unless it made one through a link to nothing.
+- If a save fails at its rename or just after, a file that was already replaced is put back as a
+  copy, with a new time. That needs a file that may be read, and a disk that still works. A kill or a
+  power cut between `generate`'s two renames leaves one table new and one old.
 - If `--out` is the pipe or file that standard output goes to, the trace and the report go to
   standard error.
 

@@ -1,4 +1,4 @@
-// The command line. Only this module touches files or prints.
+// The command line. Only this module and src/saving.stet touch files or print.
 import cli
 import io
 import system
@@ -8,6 +8,7 @@ import ./network { LossPercent, Percent, Unreliability }
 import ./protocol { Cluster, Delay, Speed, WorkerCount }
 import ./query { Keep, Query }
 import ./report
+import ./saving
 import ./season { Season }
 import ./simulation { Faults }
 import ./story
@@ -64,16 +65,12 @@ fn generate(shots: Path, defense: Path, options: Generate) {
     seed: options.seed,
   }
 
-  check_different(shots, defense)
-  io.save_or_print(shots, add => league.write(:shots, options.shot_rows, add))
-
-  // Two names for a new file only show as the same once it exists.
-  check_different(shots, defense)
-  io.save_or_print(defense, add => league.write(:defense, options.defense_rows, add))
-}
-
-fn check_different(shots: Path, defense: Path) {
-  if io.is_same_file(shots, defense) {
+  saving.save_both(
+    shots,
+    defense,
+    add => league.write(:shots, options.shot_rows, add),
+    add => league.write(:defense, options.defense_rows, add),
+  ) catch saving.SameFile(_) {
     fail BadInput { message: "the two tables need different files" }
   }
 }
@@ -127,7 +124,7 @@ fn join(shots_file: cli.File, defense_file: cli.File, options: Join) {
     }
   })
 
-  io.save_or_print(out, add => {
+  saving.save(out, add => {
     add(tables.header(columns))
     for part in outcome.parts { tables.write_pairs(part.pairs, wanted, add) }
     tables.write_unmatched(outcome.unmatched, wanted, shots, defense, add)

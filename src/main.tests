@@ -578,7 +578,11 @@ fn command_line(request: Request) -> Text {
   }
 }
 
-fn all_files() -> Map<Text, List<u8>> { scenarios.main_host().edit_disk(disk => disk.files) }
+// The fake disk also lists a file that was replaced while it was open, under a NUL and no name.
+fn all_files() -> Map<Text, List<u8>> {
+  files = scenarios.main_host().edit_disk(disk => disk.files)
+  files.filter((name, _) => not name.starts_with("\0"))
+}
 
 test "a command that's refused, or can't write a table, changes no file" (request: Request)
     with scenarios {
