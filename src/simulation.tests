@@ -1,3 +1,4 @@
+import ./chaos
 import ./joiner { Ticket }
 import ./protocol { Event }
 import ./rectangle { Counts }
@@ -5,7 +6,8 @@ import ./samples
 import ./tables { Row }
 import ./window { Window }
 
-data Run { outcome: Outcome, events: List<Event> }
+// `letters` includes those that a worker sends to itself, which take time too.
+data Run { outcome: Outcome, events: List<Event>, letters: Int }
 
 fn label(shot: Row, event: Row) -> Text {
   "{shot.key.label()}{shot.cells[0]} {event.key.label()}{event.cells[0]}"
@@ -32,10 +34,11 @@ fn nested_loops(input: Rows, within: Window?) -> List<Text> {
 
 // Runs a join, and checks the rules in NOTES.md at each tick and at the end.
 fn checked_run(cluster: Cluster, faults: Faults, input: Rows) -> Run {
-  var events = List<Event>(), lent = Map<Ticket, (Key, grid.Lease)>()
+  var events = List<Event>(), lent = Map<Ticket, (Key, grid.Lease)>(), letters = 0
   outcome = run(cluster, faults, input, (now, out) => {
     expect now < 100_000
     events.extend(out.events)
+    letters += out.letters.size
     for event in out.events {
       :lent(key, lease, estimate) = event else continue
       ticket = Ticket { home: out.worker, lease: lease.number }
@@ -65,7 +68,7 @@ fn checked_run(cluster: Cluster, faults: Faults, input: Rows) -> Run {
     }),
   }
 
-  Run { outcome, events }
+  Run { outcome, events, letters }
 }
 
 // Key a has 30 shots and 20 defensive events, and b, c and d have a few each.
@@ -217,4 +220,41 @@ test "any run agrees with nested loops" (trial: samples.Trial) {
   set_time_limit(120s)
   input = trial.input()
   _ = checked_run(trial.cluster(), trial.faults(), input)
+}
+
+type Crowd { workers: Int, speed: u32, delay: u16, seed: Int }
+  where 1 <= workers <= 4, 1 <= speed <= 3, 1 <= delay <= 3
+
+fn Crowd.cluster(self, limit: grid.Limit, input: Rows) -> Cluster {
+  Cluster { workers: @workers, limit, speed: @speed, delay: @delay, tables: input.counts() }
+}
+
+// A rectangle takes two letters, and two more for each round trip that it waits. At the lowest
+// speed and delay, a short backlog lasts up to three round trips.
+test "many small keys take only a few times the letters at any limit" (crowd: Crowd) {
+  set_time_limit(120s)
+  var keys = ""
+  for number in 0..200 {
+    keys.push_char(Char.of(u32(0x100 + number)) else panic("it's a letter"))
+  }
+
+  input = samples.rows(keys, keys)
+  faults = Faults { seed: crowd.seed }
+  lowest = checked_run(crowd.cluster(1, input), faults, input)
+  for limit in [7, 100, 1_000_000] {
+    expect checked_run(crowd.cluster(limit, input), faults, input).letters <= 4 * lowest.letters
+  }
+}
+
+test "slowdowns make a run longer, but don't flood it with letters" {
+  set_time_limit(120s)
+  input = samples.rows("a".repeat(200), "a".repeat(150))
+  crowd = Crowd { workers: each(2, 4), speed: each(1, 3), delay: each(1, 3), seed: each(0..2) }
+  cluster = Cluster { ..crowd.cluster(each(100, 5000), input), window: Window { low: 0, high: 0 } }
+  calm = checked_run(cluster, Faults { seed: crowd.seed }, input)
+  for slowdowns in [60, 250] {
+    mishaps = chaos.schedule(cluster, input, 0, slowdowns, crowd.seed)
+    slowed = checked_run(cluster, Faults { seed: crowd.seed, mishaps }, input)
+    expect slowed.letters * calm.outcome.ticks <= 10 * calm.letters * slowed.outcome.ticks
+  }
 }
