@@ -87,8 +87,8 @@ None.
   is written. A rectangle that's expected to have more pairs is halved until its pieces fit.
 - A key under the limit is joined at home, even if that worker is slow or down for a while. If it's
   over `--piece` it's cut all the same, and the trace tells of its reshapes, but it isn't spread.
-- A home lends a worker more only while that worker owes it less than `--piece` pairs (without it,
-  the limit), or less than a round trip's work.
+- A home lends a worker more only while that worker owes it less than a round trip's work, or else
+  fewer than eight rectangles and less than `--piece` pairs (without it, the limit).
 - A worker is silent after five round trips without a message, and is given one more each time.
 - A rectangle is divided if its worker needs over twice as long as a healthy one would from the
   start, and another worker can help. What the slow worker had joined of it is wasted.

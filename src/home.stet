@@ -10,6 +10,7 @@ type Loan { key: Key, lease: Lease, sent_at: Tick }
 
 // What this home knows of a worker.
 type Peer {
+  rectangles_lent: Int = 0,
   pairs_lent: Int = 0,
   quiet_since: Tick = 0,  // its last letter, or else when it began to owe this home a result
   times_silent: Int = 0,
@@ -20,6 +21,10 @@ fn Peer.is_trusted(self, now: Tick) -> Bool { now >= @avoided_until }
 
 // The round trips of silence after which a worker's rectangles are first reassigned.
 const base_patience = 5
+
+// The most rectangles that a worker may owe a home, unless it needs more for a round trip's work.
+// With fewer, it would often stand idle on a network that loses much.
+const longest_backlog = 8
 
 // What a crash wipes out. The roster is on disk.
 type Memory {
@@ -218,10 +223,12 @@ fn Home.lend_heavy(edit self, now: Tick, edit out: Outbox) {
 }
 
 // A worker is lent enough to stay busy while it waits for more. The rest is held back, so that it
-// can still be reshaped, and so that it goes to whoever finishes first.
+// can still be reshaped, and so that it goes to whoever finishes first. Every loan is asked about
+// at each round trip, and may be divided, so a high limit mustn't let small ones pile up.
 fn Home.has_room(self, worker: WorkerId) -> Bool {
-  @memory.peers[worker].pairs_lent
-    < max(@cluster.piece_limit(), @cluster.speed * @cluster.round_trip())
+  peer = @memory.peers[worker]
+  peer.pairs_lent < @cluster.speed * @cluster.round_trip()
+    or (peer.pairs_lent < @cluster.piece_limit() and peer.rectangles_lent < longest_backlog)
 }
 
 // Ties rotate. Otherwise the same few workers would get every rectangle that's ready while the
@@ -269,11 +276,14 @@ fn Home.open_loan(edit self, key: Key, lease: Lease, now: Tick) {
   @memory.loans[lease.number] = Loan { key, lease, sent_at: now }
   edit peer = @memory.peers[lease.worker]
   if peer.pairs_lent == 0 { peer.quiet_since = now }
+  peer.rectangles_lent += 1
   peer.pairs_lent += lease.rectangle.pairs()
 }
 
 fn Home.close_loan(edit self, number: Int) -> Loan? {
   loan = try @memory.loans.swap_remove(number)
-  @memory.peers[loan.lease.worker].pairs_lent -= loan.lease.rectangle.pairs()
+  edit peer = @memory.peers[loan.lease.worker]
+  peer.rectangles_lent -= 1
+  peer.pairs_lent -= loan.lease.rectangle.pairs()
   loan
 }

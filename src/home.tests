@@ -66,6 +66,19 @@ test "small pieces are held back too, however high the limit is" {
   expect assignments(at_home.step(0)).map(each => each.to) == [0]
 }
 
+test "a worker owes at most eight rectangles, unless a round trip's work takes more" {
+  (speed, lent): (u32, Int) = each((1, 8), (2, 8), (4, 12))
+  input = samples.rows("abcdefghijklmnopqrst", "abcdefghijklmnopqrst")
+  var home = Home.new(0, Cluster { ..samples.cluster(3, 1000, input), speed })
+  var out = Outbox { worker: 0 }
+  home.on_batch(1, 0, input, input.counts(), edit out)
+  expect assignments(home.step(0)).size == lent
+  home.on_finished(0, edit out)
+  expect assignments(home.step(1)).size == 1
+  home.restart(2)
+  expect assignments(home.step(2)).is_empty()
+}
+
 test "rows that never came are sent again, once for a repeated answer" {
   var home = home_with(samples.rows("a", "a"), 4), out = Outbox { worker: 0 }
   first = assignments(home.step(0))
