@@ -434,6 +434,18 @@ test "a flag may be given twice" with scenarios {
   })
 }
 
+test "--delay, --speed and --players are refused with a range that starts at 1" with scenarios {
+  (command, range) = each(
+    ("join shots defense -o out --delay 65536", "--delay must be 1 to 65535"),
+    ("join shots defense -o out --speed 4294967296", "--speed must be 1 to 4294967295"),
+    ("generate s d --players 4294967296", "--players must be 1 to 4294967295"),
+  )
+  with_tool(() => {
+    expect run_command(command)
+      == CommandResult { exit_code: 2, stderr: "starjoin: {range} (see --help)\n" }
+  })
+}
+
 // Keys are drawn from few cells, so that rows often share one.
 table Piece | text: Str {
   blank     | ""
