@@ -446,6 +446,33 @@ test "--delay, --speed and --players are refused with a range that starts at 1" 
   })
 }
 
+// The bounds that a number is refused with: none, the least, or the least and the most. Each
+// command is refused for its files once its options are read, so that a huge value starts no work.
+fn bounds_given(command: Str, name: Str, value: Int) -> List<Int> {
+  result = run_command("{command} {name} {value}")
+  expect result.exit_code == 2
+  result.stderr.words().filter_map(word => word.to_int())
+}
+
+test "a refusal's range has just the values that its option takes" with scenarios {
+  (command, files) = each(("generate", "shots shots"), ("join", "shots missing -o out"))
+  with_tool(() => {
+    line = "{command} {files}"
+    numeric = options_of(command).filter(((_, word)) => word == "N")
+    expect numeric.size >= 6
+    for (names, _) in numeric {
+      for tried in [-1, 0, 1 << 16, 1 << 32] {
+        bounds = bounds_given(line, names[0], tried)
+        low = bounds.first() else continue
+        high = bounds.get(1) else Int.max_value()
+        for inside in [low, high] { expect bounds_given(line, names[0], inside) == [] }
+        expect bounds_given(line, names[0], low - 1) == bounds
+        if bounds.size > 1 { expect bounds_given(line, names[0], high + 1) == bounds }
+      }
+    }
+  })
+}
+
 // Keys are drawn from few cells, so that rows often share one.
 table Piece | text: Str {
   blank     | ""
