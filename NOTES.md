@@ -38,6 +38,9 @@ None.
 ### Options
 - In both commands, exit 2 refuses an option that takes a value and is given twice, even with the
   same value. `-o` and `--out` are one option. `--trace` may be repeated.
+- A refusal that gives a range gives all that the option takes by itself: 1 to 65535 for `--delay`,
+  and 1 to 4294967295 for `--speed` and `--players`. `--stars` above `--players`, or `--piece` above
+  `--limit`, is refused in its own words.
 
 ### Matching
 - Two rows share a key when each of the `--on` cells is equal, byte for byte. Blank equals blank.

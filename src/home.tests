@@ -67,7 +67,7 @@ test "small pieces are held back too, however high the limit is" {
 }
 
 test "a worker owes at most eight rectangles, unless a round trip's work takes more" {
-  (speed, lent): (u32, Int) = each((1, 8), (2, 8), (4, 12))
+  (speed, lent) = each((1, 8), (2, 8), (4, 12))
   input = samples.rows("abcdefghijklmnopqrst", "abcdefghijklmnopqrst")
   var home = Home.new(0, Cluster { ..samples.cluster(3, 1000, input), speed })
   var out = Outbox { worker: 0 }

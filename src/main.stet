@@ -19,16 +19,16 @@ type Command =
   | generate(shots: cli.File, defense: cli.File, Generate)  // make up two lopsided tables
   | join(shots: cli.File, defense: cli.File, Join)  // join two CSV tables on their key columns
 
+type PlayerCount = Int where 1 <= it <= 4_294_967_295
+
 data Generate {
-  shot_rows: u32 = 2400,     // rows in the table of shots
-  defense_rows: u32 = 1200,  // rows in the table of defensive events
-  players: u32 = 60,         // players in the league
-  stars: u16 = 3,            // how many of them are stars
-  star_share: Percent = 60,  // percent of the rows that are set aside for the stars
-  seed: Int = 1,             // the same seed gives the same tables
-}
-  where players >= 1, "--players has to be at least 1",
-    stars <= players, "--stars is above --players"
+  shot_rows: u32 = 2400,      // rows in the table of shots
+  defense_rows: u32 = 1200,   // rows in the table of defensive events
+  players: PlayerCount = 60,  // players in the league
+  stars: u16 = 3,             // how many of them are stars
+  star_share: Percent = 60,   // percent of the rows that are set aside for the stars
+  seed: Int = 1,              // the same seed gives the same tables
+} where stars <= players, "--stars is above --players"
 
 data Join {
   out: cli.File,             // where to write the joined table

@@ -57,7 +57,7 @@ pub fn Network.send(edit self, take letter: Letter, now: Tick) {
 
   if @rng.below(100) < @unreliability.repeats {
     @traffic.repeated += 1
-    @schedule(letter, now + @rng.between(1, Int(@delay) * repeat_lateness))
+    @schedule(letter, now + @rng.between(1, @delay * repeat_lateness))
   }
 
   @schedule(letter, now + @rng.between(1, @delay))

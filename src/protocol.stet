@@ -9,9 +9,10 @@ import ./window { Window }
 // A moment of simulated time.
 pub type Tick = Int
 
+// Each is an Int with both of its bounds, so that a refused option is told its whole range.
 pub type WorkerCount = Int where 1 <= it <= 1000
-pub type Speed = u32 where it >= 1
-pub type Delay = u16 where it >= 1
+pub type Speed = Int where 1 <= it <= 4_294_967_295
+pub type Delay = Int where 1 <= it <= 65_535
 
 pub data Cluster {
   workers: WorkerCount,
@@ -38,7 +39,7 @@ pub fn Cluster.home_of(self, key: Key) -> WorkerId {
 pub fn Cluster.turns_for(self, pairs: Int) -> Int { pairs.ceil_div(@speed) }
 
 // An answer that takes longer than this has been lost.
-pub fn Cluster.round_trip(self) -> Tick { 2 * Int(@delay) + 1 }
+pub fn Cluster.round_trip(self) -> Tick { 2 * @delay + 1 }
 
 pub type Message =
   | batch(chunk: Int, rows: Rows, scanned: Counts)  // a home's rows, of so many that were scanned
