@@ -16,7 +16,8 @@ None.
 8. With `--piece N`, no worker is ever given a rectangle of more than N pairs.
 9. The joined table has the same lines with `--piece` as without it, though their order may differ.
 10. No option is silently ignored in favor of another value for it.
-11. A command that's refused, or that can't write a table, leaves every file that was there as it was.
+11. A command that's refused, or that can't write a table, leaves every file that was there as it
+    was.
 
 ## Other rules that a user would notice
 
@@ -27,7 +28,7 @@ None.
 - While rows are still arriving, a side is as long as the estimate says.
 - The load needn't stay even on a very bad network, where a home takes the other workers for silent
   and keeps its stars. On the default tables the busiest worker makes 14% of the pairs at
-  `--loss 5`, 28% at 60 and 71% at 90.
+  `--loss 5`, 27% at 60 and 71% at 90.
 - The report counts as lost only what the network drops, and not what reaches a crashed worker.
 - Empty lines are skipped in any table, so a blank cell alone on its line has to be written `""`.
 - There are at most 1,000 workers, since each keeps track of all the others, and at most 99% of

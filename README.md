@@ -15,9 +15,9 @@ repeated messages, and produce the joined table and a report of copying and load
 The report includes:
 
     player        shots x events    pairs  estimate  reshapes  rectangles  workers  rows lent
-    Ada Skyhook        806 x 407  328,042   299,808        17          99        8     10,362
+    Ada Skyhook        806 x 407  328,042   299,808        17          99        8     10,442
     ...
-    The busiest worker made 13.9% of the table. Dividing by player alone, one would have made 72.0%.
+    The busiest worker made 14.0% of the table. Dividing by player alone, one would have made 72.0%.
 
 To watch each decision in a rougher run:
 
@@ -25,15 +25,22 @@ To watch each decision in a rougher run:
       --workers 12 --limit 8000 --loss 20 --crashes 6 --slowdowns 6 --seed 7 --trace
 
 `join` takes any two CSV files that have the key's columns. `join --help` and `generate --help`
-list the options. The same input, options and seed always give the same run. The exit code is 2 for
-bad options or input, and 3 if the output can't be written. The joined table is held in memory: 62
-million pairs took 11 seconds and 1.5 GB.
+list the options. One that takes a value may be given only once. The same input, options and seed
+always give the same run. The joined table is held in memory: 62 million pairs took 11 seconds and
+1.5 GB.
+
+The exit code is 2 for bad options or input, and 3 if the output can't be written. A command that's
+refused, or that can't write a table, leaves your files as they were, so `generate` replaces both of
+its files or neither. A report that's lost on standard error doesn't change the exit code.
 
 Extreme options are slow on large tables. On 450,000 rows that take about a second by default,
 `--workers 1000` took 28 seconds and 4 GB, `--delay 20000` took 70 seconds, and `--loss 99` took 7
 minutes. A tiny limit is slow too, since each new estimate redraws all of a star's waiting
 rectangles: 47 million pairs took 6 seconds by default, and 82 with `--limit 20`. A tiny `--piece`
-is about as slow as a limit of that size.
+is about as slow as a limit of that size. A limit or a piece is small in relation to the largest
+key, so on ten seasons even the default limit is slow, and a tiny piece costs memory as well as time.
+
+The load may be uneven with no faults, when workers are fast and messages are slow.
 
 ## Choosing the size of a rectangle
 
@@ -85,7 +92,7 @@ And this takes that game and the two before it, and keeps the rows that have no 
 
 The report's second line counts the unmatched rows, whether or not they're kept:
 
-    Joined 2,400 shots and 1,200 defensive events into 16,455 pairs, in 481 ticks.
+    Joined 2,400 shots and 1,200 defensive events into 16,455 pairs, in 480 ticks.
     Unmatched shots: 717. Unmatched defensive events: 265.
 
 Three of the table's lines, under its header:
@@ -117,7 +124,8 @@ All workers follow the same rules (src/worker.stet), and none is in charge. Each
    the window (src/window.stet). The joined table is the results that the homes accepted.
 
 Once the join has ended, src/unmatched.stet finds the rows that are in none of those results. That
-takes no messages or ticks. src/query.stet reads `--on`, `--window` and `--keep`.
+takes no messages or ticks. src/query.stet reads `--on`, `--window` and `--keep`, and
+src/saving.stet writes the files.
 
 src/protocol.stet lists the messages. src/world.stet puts the workers on the machines of
 src/machine.stet and the network of src/network.stet, and src/simulation.stet runs it to the end.
@@ -166,6 +174,7 @@ checks: if either failed, the program would panic and write no table.
   run.
 - That a key over the limit does get spread, and that the load is even. The tests check the load
   only on a network that loses little.
+- That slowdowns don't flood the network, and that many small keys take about as long at any limit.
 - The rest of the report (6): each worker's kept and wasted work, the table of spread keys, the
   split of rows into kept, taken back and sent again, the counts of crashes, slowdowns and
   rectangles reassigned or divided, "pairs if not spread", and the percentages. So is the last step
@@ -176,6 +185,9 @@ checks: if either failed, the program would panic and write no table.
   place, with or without `--piece` (9). Generated files and options, with blank, padded and quoted
   names, are compared with nested loops. The scripts in test/ compare the built program with Unix's
   `join` and with awk, on the examples above, a whole season and 450,000 rows.
-- That each option is read correctly and takes effect, and that a bad one is refused. A script
-  checks on a season that `--piece` wastes less work.
-- That a refused command changes no file that was there, and that the report stays out of the table.
+- That each option is read correctly and takes effect, that a bad or repeated one is refused (10),
+  and that a refusal's range is the true one. A script checks on a season that `--piece` wastes less
+  work.
+- That a command which is refused, or can't write a table, changes no file (11). The tests fail the
+  disk once at each of a command's changes. NOTES.md says what can't be undone.
+- That the report stays out of the table.
