@@ -148,7 +148,7 @@ all reading and writing is only tested. They say nothing of a run that panics or
 - **The estimate (2).** Each revision takes the key's share of the rows that its home knows were
   read, and scales it to the whole tables. The last revision is exact. An earlier one is too high
   only if the key had more than its true share of those rows, and then a small key may be spread.
-- **The piece (8, 9).** No worker, not even the key's home, is given a rectangle of more pairs than
+- **The piece (8).** No worker, not even the key's home, is given a rectangle of more pairs than
   `--piece`, or without it the limit. Reshaping cuts only rectangles that are expected to exceed
   that size. The pairs and the unmatched rows are the same whatever the piece.
 - **The longer side (3).** Every cut halves a rectangle's longer side, and leaves the other whole.
@@ -182,12 +182,12 @@ checks: if either failed, the program would panic and write no table.
   src/report.tests works out the whole report again from the messages and events of generated runs.
 - Reading and writing CSV: that two rows get one key only if each of its cells is equal, that a
   window's values are read correctly, and that each pair and unmatched row is written once, in its
-  place, with or without `--piece` (9). Generated files and options, with blank, padded and quoted
+  place, with or without `--piece` (8). Generated files and options, with blank, padded and quoted
   names, are compared with nested loops. The scripts in test/ compare the built program with Unix's
   `join` and with awk, on the examples above, a whole season and 450,000 rows.
-- That each option is read correctly and takes effect, that a bad or repeated one is refused (10),
+- That each option is read correctly and takes effect, that a bad or repeated one is refused (9),
   and that a refusal's range is the true one. A script checks on a season that `--piece` wastes less
   work.
-- That a command which is refused, or can't write a table, changes no file (11). The tests fail the
+- That a command which is refused, or can't write a table, changes no file (10). The tests fail the
   disk once at each of a command's changes. NOTES.md says what can't be undone.
 - That the report stays out of the table.
