@@ -6,25 +6,66 @@ import server/scenarios { CommandResult, read_file, run_command, write_file }
 const shots_csv = "player,zone\nAda,rim\nBo,paint\nAda,corner\nAda,rim\nCy,rim\n"
 const defense_csv = "action,player\nblock,Ada\nsteal,Bo\nsteal,Ada\nblock,Di\n"
 
+// Options for a run in which nothing goes wrong, and every message takes one tick.
+const calm = "--delay 1 --loss 0 --repeats 0 --crashes 0 --slowdowns 0"
+
+// The machine starts with the two tables above, as s.csv and d.csv.
 fn with_tool(scene: fn()) {
   scenarios.run(
     main,
     autostart: false,
-    files: [("shots", shots_csv), ("defense", defense_csv)],
+    files: [("s.csv", shots_csv), ("d.csv", defense_csv)],
     scene,
   )
 }
 
-fn lines_of(path: Str) -> List<Text> {
-  text = read_file(path) else panic("the file is missing")
-  text.lines().map(line => "{line}")
+fn contents(path: Str) -> Text { read_file(path) else panic("the file is missing") }
+
+// The fake disk also lists a file that was replaced while it was open, under a NUL and no name.
+fn all_files() -> Map<Text, List<u8>> {
+  files = scenarios.main_host().edit_disk(disk => disk.files)
+  files.filter((name, _) => not name.starts_with("\0"))
+}
+
+// The table that a join of these two writes, and what it prints.
+fn joined(shots: Str, defense: Str, options: Str) -> (Text, Text) {
+  result = run_command(prepare_join(shots, defense, options))
+  expect result.exit_code == 0 and result.stderr == ""
+  (contents("o.csv"), result.stdout)
+}
+
+// What a join of these two says as it refuses to run.
+fn refusal(shots: Str, defense: Str, options: Str) -> Text {
+  refusal_of(prepare_join(shots, defense, "--trace {options}"))
+}
+
+// Writes the two tables, and returns the command that joins them.
+fn prepare_join(shots: Str, defense: Str, options: Str) -> Text {
+  write_file("s.csv", shots)
+  write_file("d.csv", defense)
+  "join s.csv d.csv --out o.csv {options}"
+}
+
+// What any command says as it refuses to run. It may not print anything else, or change a file.
+fn refusal_of(command: Str) -> Text {
+  before = all_files()
+  result = run_command(command)
+  expect result.exit_code == 2 and result.stdout == "" and all_files() == before
+  expect result.stderr.starts_with("starjoin: ") and result.stderr.ends_with("\n")
+  result.stderr.trim_prefix("starjoin: ").trim_suffix("\n")
+}
+
+// The number at the end of the report's line that starts with `label`.
+fn figure(printed: Str, label: Str) -> Int {
+  line = printed.lines().first_where(each => each.starts_with(label)) else panic("no such line")
+  line[label.size..].trim().replace(",", "").to_int() else panic("not a number")
 }
 
 test "generate writes tables of the sizes asked for, which a seed repeats" with scenarios {
   with_tool(() => {
     sizes = "--shot-rows 30 --defense-rows 20"
     expect run_command("generate s1 d1 {sizes}") == CommandResult {}
-    expect lines_of("s1").size == 31 and lines_of("d1").size == 21
+    expect contents("s1").lines().size == 31 and contents("d1").lines().size == 21
     expect run_command("generate s2 d2 {sizes}") == CommandResult {}
     expect read_file("s2") == read_file("s1") and read_file("d2") == read_file("d1")
     expect run_command("generate s3 d3 {sizes} --seed 2") == CommandResult {}
@@ -34,19 +75,17 @@ test "generate writes tables of the sizes asked for, which a seed repeats" with 
 
 test "generate refuses what makes no sense, and reports a failed write" with scenarios {
   with_tool(() => {
-    expect run_command("generate s d --players 2").exit_code == 2
-    expect run_command("generate s d --players 0 --stars 0").exit_code == 2
-    expect run_command("generate s s --shot-rows 1")
-      == CommandResult { exit_code: 2, stderr: "starjoin: the two tables need different files\n" }
+    expect refusal_of("generate s d --players 2").contains("--stars is above --players")
+    expect refusal_of("generate s d --players 0 --stars 0").contains("--players")
+    expect refusal_of("generate s s --shot-rows 1") == "the two tables need different files"
     expect run_command("generate nowhere/s d").exit_code == 3
   })
 }
 
 test "generate leaves a file alone that it's given for both tables" with scenarios {
   with_tool(() => {
-    expect run_command("generate shots ./shots --shot-rows 1")
-      == CommandResult { exit_code: 2, stderr: "starjoin: the two tables need different files\n" }
-    expect read_file("shots") == shots_csv
+    expect refusal_of("generate s.csv ./s.csv --shot-rows 1")
+      == "the two tables need different files"
   })
 }
 
@@ -54,17 +93,17 @@ test "generate keeps the old shots if it can't write the defensive events" with 
   second = each("missing/d.csv", "folder")
   with_tool(() => {
     write_file("folder/notes", "")
-    result = run_command("generate shots {second} --shot-rows 3")
+    result = run_command("generate s.csv {second} --shot-rows 3")
     expect result.exit_code == 3 and result.stdout == "" and result.stderr.contains(second)
-    expect read_file("shots") == shots_csv
+    expect read_file("s.csv") == shots_csv
   })
 }
 
 test "join writes each matching pair once, even of rows that look alike" with scenarios {
   options = each("", "--limit 1 --workers 3 --loss 40 --repeats 40 --crashes 6", "--workers 1")
   with_tool(() => {
-    expect run_command("join shots defense -o out {options}").exit_code == 0
-    lines = lines_of("out")
+    (out, _) = joined(shots_csv, defense_csv, options)
+    lines = out.lines()
     expect lines[0] == "player,shot_zone,defense_action"
     expect lines[1..].sorted() == [
       "Ada,corner,block", "Ada,corner,steal", "Ada,rim,block", "Ada,rim,block", "Ada,rim,steal",
@@ -88,7 +127,22 @@ table Odd  | text: Str {
 
 type OddRows = List<(Odd, Odd)> where it.size <= 12
 
-fn quoted(cell: Odd) -> Text { "\"" + cell.text.replace("\"", "\"\"") + "\"" }
+fn csv_text(header: Str, rows: [List<Text>]) -> Text {
+  lines = rows.map(row => row.map(cell => "\"" + cell.replace("\"", "\"\"") + "\"").join(","))
+  "{header}\n" + lines.map(line => "{line}\n").join("")
+}
+
+// Checks that a table has just these groups of rows, one after another, each in any order.
+fn check_rows(out: Str, groups: [List<List<Text>>]) {
+  var reader = csv.named_reader(out, ',')
+  for group in groups {
+    var found = List<List<Text>>()
+    while found.size < group.size and reader.next() { found.push(reader.row) }
+    expect found.sorted() == group.sorted()
+  }
+
+  expect not reader.next()
+}
 
 fn check_odd_join(shots: [(Odd, Odd)], defense: [(Odd, Odd)]) {
   var expected = List<List<Text>>()
@@ -99,16 +153,12 @@ fn check_odd_join(shots: [(Odd, Odd)], defense: [(Odd, Odd)]) {
   }
 
   with_tool(() => {
-    shot_lines = shots.map(((name, zone)) => "{quoted(name)},{quoted(zone)}\n")
-    defense_lines = defense.map(((name, action)) => "{quoted(action)},{quoted(name)}\n")
-    write_file("shots", "player,zone\n" + shot_lines.join(""))
-    write_file("defense", "action,player\n" + defense_lines.join(""))
-    expect run_command("join shots defense -o out --workers 3 --limit 2").exit_code == 0
-
-    joined = read_file("out") else panic("the file is missing")
-    var reader = csv.named_reader(joined, ','), found = List<List<Text>>()
-    while reader.next() { found.push(reader.row) }
-    expect found.sorted() == expected.sorted()
+    (out, _) = joined(
+      csv_text("player,zone", shots.map(((name, zone)) => [name.text, zone.text])),
+      csv_text("action,player", defense.map(((name, action)) => [action.text, name.text])),
+      "--workers 3 --limit 2",
+    )
+    check_rows(out, [expected])
   })
 }
 
@@ -119,24 +169,6 @@ test "players match byte for byte, and every cell comes through unchanged" with 
 
 test "any two files agree with nested loops" (shots: OddRows, defense: OddRows) with scenarios {
   check_odd_join(shots, defense)
-}
-
-// The table that a join writes, and what it prints.
-fn joined(shots: Str, defense: Str, options: Str) -> (Text, Text) {
-  write_file("s.csv", shots)
-  write_file("d.csv", defense)
-  result = run_command("join s.csv d.csv --out out {options}")
-  expect result.exit_code == 0
-  (read_file("out") else panic("the file is missing"), result.stdout)
-}
-
-// What a join says as it refuses to run. It may not print or write anything else.
-fn refusal(shots: Str, defense: Str, options: Str) -> Text {
-  write_file("s.csv", shots)
-  write_file("d.csv", defense)
-  result = run_command("join s.csv d.csv --out refused --trace {options}")
-  expect result.exit_code == 2 and result.stdout == "" and read_file("refused") is none
-  result.stderr.trim_prefix("starjoin: ").trim_suffix("\n")
 }
 
 test "--on joins on several columns, wherever each table has them" with scenarios {
@@ -407,7 +439,7 @@ table value_like(word: Str) -> Str {
 }
 
 test "any option that takes a value is refused the second time, by either name" with scenarios {
-  (command, rest) = each(("generate", "shots defense"), ("join", "shots defense -o new"))
+  (command, rest) = each(("generate", "s.csv d.csv"), ("join", "s.csv d.csv -o new"))
   with_tool(() => {
     options = options_of(command)
     expect options.size >= 6
@@ -415,11 +447,8 @@ test "any option that takes a value is refused the second time, by either name" 
       value = value_like(word)
       for first in names {
         for second in names {
-          result = run_command("{command} {first} {value} {second} {value} {rest}")
-          expect result.exit_code == 2 and result.stdout == ""
-          expect names.any(name => result.stderr.starts_with("starjoin: {name} was given twice"))
-          expect read_file("shots") == shots_csv and read_file("defense") == defense_csv
-          expect read_file("new") is none
+          message = refusal_of("{command} {first} {value} {second} {value} {rest}")
+          expect names.any(name => message.starts_with("{name} was given twice"))
         }
       }
     }
@@ -428,34 +457,29 @@ test "any option that takes a value is refused the second time, by either name" 
 
 test "a flag may be given twice" with scenarios {
   with_tool(() => {
-    once = run_command("join shots defense -o out --trace")
-    expect once.exit_code == 0 and once.stdout.starts_with("tick ")
-    expect run_command("join shots defense -o out --trace --trace") == once
+    once = joined(shots_csv, defense_csv, "--trace")
+    expect once.1.starts_with("tick ")
+    expect joined(shots_csv, defense_csv, "--trace --trace") == once
   })
 }
 
 test "--delay, --speed and --players are refused with a range that starts at 1" with scenarios {
   (command, range) = each(
-    ("join shots defense -o out --delay 65536", "--delay must be 1 to 65535"),
-    ("join shots defense -o out --speed 4294967296", "--speed must be 1 to 4294967295"),
+    ("join s.csv d.csv -o o.csv --delay 65536", "--delay must be 1 to 65535"),
+    ("join s.csv d.csv -o o.csv --speed 4294967296", "--speed must be 1 to 4294967295"),
     ("generate s d --players 4294967296", "--players must be 1 to 4294967295"),
   )
-  with_tool(() => {
-    expect run_command(command)
-      == CommandResult { exit_code: 2, stderr: "starjoin: {range} (see --help)\n" }
-  })
+  with_tool(() => { expect refusal_of(command) == "{range} (see --help)" })
 }
 
 // The bounds that a number is refused with: none, the least, or the least and the most. Each
 // command is refused for its files once its options are read, so that a huge value starts no work.
 fn bounds_given(command: Str, name: Str, value: Int) -> List<Int> {
-  result = run_command("{command} {name} {value}")
-  expect result.exit_code == 2
-  result.stderr.words().filter_map(word => word.to_int())
+  refusal_of("{command} {name} {value}").words().filter_map(word => word.to_int())
 }
 
 test "a refusal's range has just the values that its option takes" with scenarios {
-  (command, files) = each(("generate", "shots shots"), ("join", "shots missing -o out"))
+  (command, files) = each(("generate", "s.csv s.csv"), ("join", "s.csv missing -o o.csv"))
   with_tool(() => {
     line = "{command} {files}"
     numeric = options_of(command).filter(((_, word)) => word == "N")
@@ -474,18 +498,25 @@ test "a refusal's range has just the values that its option takes" with scenario
 }
 
 // Keys are drawn from few cells, so that rows often share one.
-table Piece | text: Str {
-  blank     | ""
-  slash     | " / "
-  comma     | ","
+table KeyCell | text: Str {
+  blank       | ""
+  slash       | " / "
+  comma       | ","
 }
 
-data Sample { team: Piece, name: Piece, second: Second?, note: Odd }
+data Sample { team: KeyCell, name: KeyCell, second: Second?, note: Odd }
 type Second = Int where -2 <= it <= 2
 type Samples = List<Sample> where it.size <= 10
 
-data Asked { is_on_both: Bool, bounds: (Second, Second)?, keep: Keep?, piece: PieceSize?, seed: u8 }
-type PieceSize = Int where 1 <= it <= 2
+data Asked {
+  is_on_both: Bool,
+  bounds: (Second, Second)?,
+  keep: Keep?,
+  piece: TinyPieceLimit?,
+  seed: u8,
+}
+
+type TinyPieceLimit = Int where 1 <= it <= 2
 
 fn Sample.second_text(self) -> Text { @second.map(second => "{second}") else "" }
 
@@ -517,11 +548,12 @@ fn Asked.options(self) -> Text {
 }
 
 fn sample_csv(rows: [Sample]) -> Text {
-  lines = rows.map(row => {
-    "\"{row.team.text}\",{row.second_text()},\"{row.name.text}\",{quoted(row.note)}\n"
-  })
-
-  "team,second,name,note\n" + lines.join("")
+  csv_text("team,second,name,note", rows.map(row => [
+    row.team.text,
+    row.second_text(),
+    row.name.text,
+    row.note.text,
+  ]))
 }
 
 test "any options agree with nested loops" (shots: Samples, defense: Samples, asked: Asked)
@@ -551,14 +583,7 @@ test "any options agree with nested loops" (shots: Samples, defense: Samples, as
 
   with_tool(() => {
     (out, printed) = joined(sample_csv(shots), sample_csv(defense), asked.options())
-    var reader = csv.named_reader(out, ',')
-    for group in groups {
-      var found = List<List<Text>>()
-      while found.size < group.size and reader.next() { found.push(reader.row) }
-      expect found.sorted() == group.sorted()
-    }
-
-    expect not reader.next()
+    check_rows(out, groups)
     expect printed.lines()[0].contains(" into {pairs.size} pairs,")
     expect printed.lines()[1]
       == "Unmatched shots: {lone_shots.size}. Unmatched defensive events: {lone_events.size}."
@@ -573,34 +598,34 @@ test "any options agree with nested loops" (shots: Samples, defense: Samples, as
 
 test "join says what's wrong with its input, and writes nothing" with scenarios {
   with_tool(() => {
-    write_file("keyless", "name,zone\n")
-    expect run_command("join keyless defense -o out") == CommandResult {
-      exit_code: 2,
-      stderr: "starjoin: keyless: the first line has no column named player\n",
-    }
-
-    expect run_command("join shots missing -o out")
-      == CommandResult { exit_code: 2, stderr: "starjoin: \"missing\": no such file or folder\n" }
-    option = each("--workers 0", "--limit 0", "--speed 0", "--delay 0", "--loss 100")
-    expect run_command("join shots defense -o out {option}").exit_code == 2
-    expect read_file("out") is none
+    expect refusal_of("join s.csv missing -o o.csv") == "\"missing\": no such file or folder"
+    expect refusal("name,zone\n", defense_csv, "")
+      == "s.csv: the first line has no column named player"
+    (name, value) =
+      each(("--workers", 0), ("--limit", 0), ("--speed", 0), ("--delay", 0), ("--loss", 100))
+    expect refusal(shots_csv, defense_csv, "{name} {value}").starts_with(name)
   })
 }
 
 test "join doesn't overwrite an input, and reports a failed write" with scenarios {
   with_tool(() => {
-    expect run_command("join shots defense -o ./defense")
-      == CommandResult { exit_code: 2, stderr: "starjoin: --out is one of the input tables\n" }
-    expect read_file("defense") == defense_csv
-    expect run_command("join shots defense -o nowhere/out").exit_code == 3
+    expect refusal_of("join s.csv d.csv -o ./d.csv") == "--out is one of the input tables"
+    expect run_command("join s.csv d.csv -o nowhere/out").exit_code == 3
+  })
+}
+
+test "one file may be both tables" with scenarios {
+  with_tool(() => {
+    expect run_command("join s.csv s.csv -o same.csv").exit_code == 0
+    expect contents("same.csv") == joined(shots_csv, shots_csv, "").0
   })
 }
 
 // Two tables, another way to name each, a file that isn't one, names of nothing, and a folder.
 table Place   | path: Str {
-  shots       | "shots"
-  shots_again | "./shots"
-  defense     | "defense"
+  shots       | "s.csv"
+  shots_again | "./s.csv"
+  defense     | "d.csv"
   linked      | "link"
   notes       | "notes"
   unused      | "new"
@@ -617,12 +642,6 @@ fn command_line(request: Request) -> Text {
   }
 }
 
-// The fake disk also lists a file that was replaced while it was open, under a NUL and no name.
-fn all_files() -> Map<Text, List<u8>> {
-  files = scenarios.main_host().edit_disk(disk => disk.files)
-  files.filter((name, _) => not name.starts_with("\0"))
-}
-
 test "a command that's refused, or can't write a table, changes no file" (request: Request)
     with scenarios {
   with_tool(() => {
@@ -630,7 +649,7 @@ test "a command that's refused, or can't write a table, changes no file" (reques
     write_file("folder/notes", "")
     scenarios.main_host().edit_disk(disk => {
       with Fs, Disk, FileInfo, FileControl = edit disk {
-        file_details.make_symlink("defense", "link")
+        file_details.make_symlink("d.csv", "link")
       }
     })
 
@@ -683,8 +702,8 @@ test "wherever the disk fails, a command writes all of its tables or changes no 
     "generate new second --shot-rows 8 --defense-rows 1",
     "generate first new --shot-rows 8 --defense-rows 1",
     "generate new newer --shot-rows 1 --defense-rows 8",
-    "join shots defense -o first",
-    "join shots defense -o new",
+    "join s.csv d.csv -o first",
+    "join s.csv d.csv -o new",
   )
   troubles: List<DiskTrouble> = each(
     List.filled_by(20, step => DiskTrouble.failing_change(step)),
@@ -699,19 +718,16 @@ test "wherever the disk fails, a command writes all of its tables or changes no 
   })
 }
 
-const calm = "--delay 1 --loss 0 --repeats 0 --crashes 0 --slowdowns 0"
+// What's printed by a join of one player's 12 shots and 6 events.
+fn one_star_report(options: Str) -> Text {
+  joined("player\n" + "a\n".repeat(12), "player\n" + "a\n".repeat(6), options).1
+}
 
 // Each worker starts with 6 shots and 3 events. The home is sent the other's 9 rows, joins one
 // square of 6 by 6, and sends 12 rows for the other square.
-fn write_one_star() {
-  write_file("shots", "player\n" + "a\n".repeat(12))
-  write_file("defense", "player\n" + "a\n".repeat(6))
-}
-
 test "the report of a run that's small enough to work out by hand" with scenarios {
   with_tool(() => {
-    write_one_star()
-    expect run_command("join shots defense -o out --workers 2 --limit 36 {calm}").stdout == """
+    expect one_star_report("--workers 2 --limit 36 {calm}") == """
       Joined 12 shots and 6 defensive events into 72 pairs, in 4 ticks.
       Unmatched shots: 0. Unmatched defensive events: 0.
 
@@ -770,12 +786,6 @@ test "with a window, the report counts the pairs compared, and says so" with sce
   })
 }
 
-// The number at the end of the report's line that starts with `label`.
-fn figure(printed: Str, label: Str) -> Int {
-  line = printed.lines().first_where(each => each.starts_with(label)) else panic("no such line")
-  line[label.size..].trim().replace(",", "").to_int() else panic("not a number")
-}
-
 test "each option causes its own kind of trouble, and no other" with scenarios {
   (options, expected) = each(
     ("--loss 50 --repeats 0 --crashes 0 --slowdowns 0", (true, false, 0, 0)),
@@ -783,8 +793,7 @@ test "each option causes its own kind of trouble, and no other" with scenarios {
     ("--loss 0 --repeats 0 --crashes 3 --slowdowns 1", (false, false, 3, 1)),
   )
   with_tool(() => {
-    write_one_star()
-    printed = run_command("join shots defense -o out {options}").stdout
+    printed = one_star_report(options)
     has_losses = figure(printed, "messages lost") > 0
     has_repeats = figure(printed, "messages repeated") > 0
     expect (has_losses, has_repeats, figure(printed, "crashes"), figure(printed, "slowdowns"))
@@ -794,15 +803,12 @@ test "each option causes its own kind of trouble, and no other" with scenarios {
 
 test "--speed and --delay set how long a run takes" with scenarios {
   with_tool(() => {
-    write_one_star()
-    command = "join shots defense -o out --loss 0 --repeats 0 --crashes 0 --slowdowns 0"
+    faultless = "--loss 0 --repeats 0 --crashes 0 --slowdowns 0"
 
     // One worker takes 3 ticks to gather the rows, 72 / 4 to join them, and 1 to accept the result.
-    expect run_command("{command} --workers 1 --speed 4").stdout
-      .lines()[0]
-      .ends_with("in 22 ticks.")
-    expect run_command("{command} --delay 50").stdout.lines()[0]
-      != run_command("{command} --delay 1").stdout.lines()[0]
+    expect one_star_report("{faultless} --workers 1 --speed 4").lines()[0].ends_with("in 22 ticks.")
+    expect one_star_report("{faultless} --delay 50").lines()[0]
+      != one_star_report("{faultless} --delay 1").lines()[0]
   })
 }
 
@@ -810,9 +816,9 @@ test "the report lists the ten largest players that were spread" with scenarios 
   with_tool(() => {
     // Player pN has N shots and N events.
     rows = List.filled_by(12, index => "p{index + 10}\n".repeat(index + 10))
-    write_file("both", "player\n" + rows.join(""))
-    lines =
-      run_command("join both both -o out --limit 4 {calm}").stdout.lines().map(line => "{line}")
+    both = "player\n" + rows.join("")
+    (_, printed) = joined(both, both, "--limit 4 {calm}")
+    lines = printed.lines()
     expect lines[5..15].map(line => "{line[..3]}") == List.filled_by(10, rank => "p{21 - rank}")
     expect lines[15] == "and 2 more"
   })
@@ -827,34 +833,31 @@ test "the report's second line counts unmatched rows, with commas" with scenario
 
 test "empty tables give a header, and a report with no ratios" with scenarios {
   with_tool(() => {
-    write_file("empty", "player\n")
-    result = run_command("join empty empty -o out")
-    expect result.exit_code == 0 and read_file("out") == "player\n"
-    expect result.stdout.contains("No player was spread.") and not result.stdout.contains("%")
+    (out, printed) = joined("player\n", "player\n", "")
+    expect out == "player\n"
+    expect printed.contains("No player was spread.") and not printed.contains("%")
   })
 }
 
 test "--trace tells each decision, and then gives the same report" with scenarios {
   with_tool(() => {
-    write_one_star()
-    command = "join shots defense -o out --workers 2 --limit 36 {calm}"
-    expect run_command("{command} --trace").stdout == """
+    options = "--workers 2 --limit 36 {calm}"
+    expect one_star_report("{options} --trace") == """
       tick 1: worker 0 expects a to be 12 x 6, and reshapes what's waiting into 2 rectangles
       tick 1: worker 0 lends a [6..12 x 0..6] to worker 0
       tick 1: worker 0 lends a [0..6 x 0..6] to worker 1
       tick 3: worker 0 accepts a [6..12 x 0..6] from worker 0
       tick 3: worker 0 accepts a [0..6 x 0..6] from worker 1
-      {run_command(command).stdout}
+      {one_star_report(options)}
       """
   })
 }
 
 test "a seed repeats a run exactly, faults and all" with scenarios {
   with_tool(() => {
-    write_one_star()
-    command = "join shots defense -o out --limit 9 --speed 1 --loss 30 --trace"
-    first = run_command(command)
-    expect first.exit_code == 0 and run_command(command) == first
-    expect run_command("{command} --seed 2").stdout != first.stdout
+    options = "--limit 9 --speed 1 --loss 30 --trace"
+    first = one_star_report(options)
+    expect one_star_report(options) == first
+    expect one_star_report("{options} --seed 2") != first
   })
 }
