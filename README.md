@@ -129,7 +129,8 @@ src/saving.stet writes the files.
 
 src/protocol.stet lists the messages. src/world.stet puts the workers on the machines of
 src/machine.stet and the network of src/network.stet, and src/simulation.stet runs it to the end.
-src/proofs/ and src/counting.stet hold only lemmas.
+src/proofs/ and src/counting.stet hold only lemmas. src/end_to_end/ tests the whole command, with a
+file for each subject.
 
 ## What's proved, and what's tested
 

@@ -195,7 +195,7 @@ fn Watched.piece_lines(self) -> List<Text> {
   ["Most comparisons in one rectangle: {sizes.max() else 0}."]
 }
 
-// Compares the lines without their layout or order, which main.tests checks.
+// Compares the lines without their layout or order, which end_to_end/reporting.tests checks.
 fn Watched.check_report(self) {
   pairs = @keys().sum(name => @pairs_of(name))
   matched = if @cluster.window is none {
