@@ -40,7 +40,7 @@ type Name = a | b | c
 type StreakLength = Int where 1 <= it <= 14
 type Streaks = List<(Name, StreakLength)> where it.size <= 5
 
-pub type Setup { workers: Int, limit: Int, speed: u32, delay: u16, loss: Int, repeats: Int }
+pub data Setup { workers: Int, limit: Int, speed: u32, delay: u16, loss: Int, repeats: Int }
   where 1 <= workers <= 6,
     1 <= limit <= 200,
     1 <= speed <= 20,
@@ -59,7 +59,7 @@ type Troubles = List<Trouble> where it.size <= 8
 
 type Reach { low: Int, width: Int } where -20 <= low <= 20, 0 <= width <= 20
 
-type Piece = Int where 1 <= it <= 40
+type PieceLimit = Int where 1 <= it <= 40
 
 // All that a test needs for one generated run.
 pub type Trial {
@@ -67,7 +67,7 @@ pub type Trial {
   defense: Streaks,
   setup: Setup,
   reach: Reach?,
-  piece: Piece?,
+  piece_limit: PieceLimit?,
   troubles: Troubles,
   seed: Int,
 }
@@ -76,7 +76,7 @@ pub fn Trial.input(self) -> Rows { rows(letters(@shots), letters(@defense)) }
 
 pub fn Trial.cluster(self) -> Cluster {
   within = @reach.map(reach => Window { low: reach.low, high: reach.low + reach.width })
-  piece = @piece.map(pairs => min(pairs, @setup.limit))
+  piece = @piece_limit.map(pairs => min(pairs, @setup.limit))
   Cluster { ..@setup.cluster(@input()), window: within, piece }
 }
 

@@ -222,16 +222,15 @@ test "any run agrees with nested loops" (trial: samples.Trial) {
   _ = checked_run(trial.cluster(), trial.faults(), input)
 }
 
-type Crowd { workers: Int, speed: u32, delay: u16, seed: Int }
-  where 1 <= workers <= 4, 1 <= speed <= 3, 1 <= delay <= 3
-
-fn Crowd.cluster(self, limit: grid.Limit, input: Rows) -> Cluster {
-  Cluster { workers: @workers, limit, speed: @speed, delay: @delay, tables: input.counts() }
-}
+// Few slow workers, on whom rectangles pile up the most.
+type SlowSetup = samples.Setup where it.workers <= 4 and it.speed <= 3 and it.delay <= 3
 
 // A rectangle takes two letters, and two more for each round trip that it waits. At the lowest
 // speed and delay, a short backlog lasts up to three round trips.
-test "many small keys take only a few times the letters at any limit" (crowd: Crowd) {
+test "many small keys take only a few times the letters at any limit" (
+  setup: SlowSetup,
+  seed: Int,
+) {
   set_time_limit(120s)
   var keys = ""
   for number in 0..200 {
@@ -239,22 +238,29 @@ test "many small keys take only a few times the letters at any limit" (crowd: Cr
   }
 
   input = samples.rows(keys, keys)
-  faults = Faults { seed: crowd.seed }
-  lowest = checked_run(crowd.cluster(1, input), faults, input)
+  cluster = setup.cluster(input)
+  faults = Faults { seed }
+  lowest = checked_run(Cluster { ..cluster, limit: 1 }, faults, input)
   for limit in [7, 100, 1_000_000] {
-    expect checked_run(crowd.cluster(limit, input), faults, input).letters <= 4 * lowest.letters
+    expect checked_run(Cluster { ..cluster, limit }, faults, input).letters <= 4 * lowest.letters
   }
 }
 
 test "slowdowns make a run longer, but don't flood it with letters" {
   set_time_limit(120s)
   input = samples.rows("a".repeat(200), "a".repeat(150))
-  crowd = Crowd { workers: each(2, 4), speed: each(1, 3), delay: each(1, 3), seed: each(0..2) }
-  cluster = Cluster { ..crowd.cluster(each(100, 5000), input), window: Window { low: 0, high: 0 } }
-  calm = checked_run(cluster, Faults { seed: crowd.seed }, input)
+  cluster = Cluster {
+    ..samples.cluster(each(2, 4), each(100, 5000), input),
+    speed: each(1, 3),
+    delay: each(1, 3),
+    window: Window { low: 0, high: 0 },
+  }
+
+  seed = each(0..2)
+  calm = checked_run(cluster, Faults { seed }, input)
   for slowdowns in [60, 250] {
-    mishaps = chaos.schedule(cluster, input, 0, slowdowns, crowd.seed)
-    slowed = checked_run(cluster, Faults { seed: crowd.seed, mishaps }, input)
+    mishaps = chaos.schedule(cluster, input, 0, slowdowns, seed)
+    slowed = checked_run(cluster, Faults { seed, mishaps }, input)
     expect slowed.letters * calm.outcome.ticks <= 10 * calm.letters * slowed.outcome.ticks
   }
 }
