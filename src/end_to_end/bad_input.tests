@@ -71,3 +71,22 @@ test "two columns of one name are refused, but a plain join keeps unnamed ones" 
       == "player,shot_,shot_\nAda,1,2\n"
   })
 }
+
+test "unnamed columns are refused with --on, though it names the default key" with scenarios {
+  with_tool(() => {
+    (shots, defense) = ("player,,\nAda,1,2\n", "player,action\nAda,block\n")
+    expect refusal(shots, defense, "--on player")
+      == "the joined table would have two columns named shot_"
+    (out, printed) = joined(shots, defense, "--piece 1")
+    expect out == "player,shot_,shot_,defense_action\nAda,1,2,block\n"
+    expect printed.lines()[1] == "Unmatched shots: 0. Unmatched defensive events: 0."
+  })
+}
+
+test "unnamed columns are refused with --window or --keep" with scenarios {
+  with_tool(() => {
+    options = each("--window second=0..0", "--keep shots")
+    expect refusal("player,second\n", "player,second,,\n", options)
+      == "the joined table would have two columns named defense_"
+  })
+}

@@ -1,12 +1,18 @@
 // Rule 10: a command that's refused, or that can't write a table, changes no file.
 import file_details
-import server/scenarios { read_file, run_command, write_file }
+import server/scenarios { CommandResult, read_file, run_command, write_file }
 import /src/main { all_files, refusal_of, shots_csv, with_tool }
 
 test "generate leaves a file alone that it's given for both tables" with scenarios {
   with_tool(() => {
     expect refusal_of("generate s.csv ./s.csv --shot-rows 1")
       == "the two tables need different files"
+  })
+}
+
+test "generate makes no file that it's given two names for" with scenarios {
+  with_tool(() => {
+    expect refusal_of("generate new.csv ./new.csv") == "the two tables need different files"
   })
 }
 
@@ -121,5 +127,24 @@ test "wherever the disk fails, a command writes all of its tables or changes no 
 
     // The troubles reach from the command's first change to beyond its last.
     expect failures.has(true) and failures.last() == false
+  })
+}
+
+test "a file that can't be put back is named, before the failure itself" with scenarios {
+  with_tool(() => {
+    var spoiled = List<CommandResult>()
+    for step in 0..20 {
+      write_file("o.csv", "the old table\n")
+
+      // The disk fails twice in a row.
+      scenarios.main_host().edit_disk(disk => disk.failing_changes = [step, 0])
+      result = run_command("join s.csv d.csv -o o.csv")
+      scenarios.main_host().edit_disk(disk => disk.failing_changes = [])
+      if result.exit_code != 0 and read_file("o.csv") != "the old table\n" { spoiled.push(result) }
+    }
+
+    problem = `"o.csv": the system reported an error`
+    stderr = "starjoin: couldn't undo a write: {problem}\nstarjoin: {problem}\n"
+    expect spoiled == [CommandResult { exit_code: 3, stderr }]
   })
 }

@@ -22,3 +22,18 @@ test "generate refuses what makes no sense, and reports a failed write" with sce
     expect run_command("generate nowhere/s d").exit_code == 3
   })
 }
+
+test "a seed always gives these events" with scenarios {
+  with_tool(() => {
+    expect run_command("generate s d --shot-rows 2 --defense-rows 4 --players 1 --stars 1 --seed 5")
+      == CommandResult {}
+    expect contents("d") == """
+      player,id,game,action
+      Ada Skyhook,1,1,charge drawn
+      Ada Skyhook,2,21,deflection
+      Ada Skyhook,3,42,rebound
+      Ada Skyhook,4,62,charge drawn
+
+      """
+  })
+}

@@ -49,3 +49,20 @@ test "the report's second line counts unmatched rows, with commas" with scenario
     expect printed.lines()[1] == "Unmatched shots: 1,001. Unmatched defensive events: 1,000."
   })
 }
+
+test "kept rows are quoted as pairs are, and empty lines aren't rows" with scenarios {
+  with_tool(() => {
+    (out, printed) = joined(
+      "zone,player\r\n\r\n\"deep, left\",\"Vance, Jr.\"\r\nrim,\r\n",
+      "player,note\n\"Vance, Jr.\",\"a \"\"big\"\" block\"\n\n\"O\"\"Neal\",steal\n",
+      "--keep both",
+    )
+    expect out.lines() == [
+      `player,shot_zone,defense_note,found_in`,
+      `"Vance, Jr.","deep, left","a ""big"" block",both`,
+      `,rim,,shots`,
+      `"O""Neal",,steal,defense`,
+    ]
+    expect printed.lines()[1] == "Unmatched shots: 1. Unmatched defensive events: 1."
+  })
+}

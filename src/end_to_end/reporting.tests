@@ -153,3 +153,96 @@ test "a seed repeats a run exactly, faults and all" with scenarios {
     expect one_star_report("{options} --seed 2") != first
   })
 }
+
+test "the whole trace and report of a run with --on, --window and --piece" with scenarios {
+  with_tool(() => {
+    (out, printed) = joined(
+      "team,second\n" + "x,0\n".repeat(8),
+      "team,second\nx,0\nx,1\nx,1\nx,\n",
+      "--on team --window second=0..0 --workers 2 --limit 31 --piece 16 --trace {calm}",
+    )
+    expect out == "team,shot_second,defense_second\n" + "x,0,0\n".repeat(8)
+    expect printed == """
+      tick 1: worker 1 expects x to be 8 x 4, and reshapes what's waiting into 2 rectangles
+      tick 1: worker 1 lends x [4..8 x 0..4] to worker 1
+      tick 1: worker 1 lends x [0..4 x 0..4] to worker 0
+      tick 3: worker 1 accepts x [0..4 x 0..4] from worker 0
+      tick 3: worker 1 accepts x [4..8 x 0..4] from worker 1
+      Joined 8 shots and 4 defensive events into 8 pairs, in 4 ticks.
+      Unmatched shots: 0. Unmatched defensive events: 3.
+      Most comparisons in one rectangle: 16.
+
+      Keys spread, with the estimate that was over the limit of 31 pairs compared
+      team  shots x events  pairs compared  estimate  reshapes  rectangles  workers  rows lent
+      x              8 x 4              32        32         1           2        2          8
+
+      Load
+      worker  comparisons kept  comparisons wasted  rows sent to it  comparisons if not spread
+      0                     16                   0                8                          0
+      1                     16                   0                6                         32
+      The busiest worker made 50.0% of the comparisons. Dividing by key alone, one would have made 100.0%.
+
+      Rows sent between workers
+      to their keys' homes, with resends              6
+      for rectangles that were kept                   8
+      for rectangles that were taken back             0
+      for rectangles, again after a loss or a crash   0
+      in all                                         14
+      That's 1.17 for each input row.
+
+      Messages and faults
+      messages sent          6
+      messages lost          0
+      messages repeated      0
+      crashes                0
+      slowdowns              0
+      rectangles reassigned  0
+      rectangles divided     0
+
+      """
+  })
+}
+
+test "the whole report of a run with every kind of fault" with scenarios {
+  with_tool(() => {
+    (out, printed) = joined(
+      "player\n" + "Ada\nAda\nAda\nBo\n".repeat(10),
+      "player\n" + "Ada\nAda\nBo\nAda\nAda\n".repeat(5),
+      "--workers 3 --limit 100 --speed 1 --loss 20 --repeats 20 --crashes 3 --slowdowns 3 --seed 2",
+    )
+    expect out == "player\n" + "Ada\n".repeat(600) + "Bo\n".repeat(50)
+    expect printed == """
+      Joined 40 shots and 25 defensive events into 650 pairs, in 383 ticks.
+      Unmatched shots: 0. Unmatched defensive events: 0.
+
+      Players spread, with the estimate that was over the limit of 100 pairs
+      player  shots x events  pairs  estimate  reshapes  rectangles  workers  rows lent
+      Ada            30 x 20    600       600         2          16        3        177
+
+      Load
+      worker  pairs kept  pairs wasted  rows sent to it  pairs if not spread
+      0              120            13               34                  600
+      1              195            28              189                   50
+      2              335             0              112                    0
+      The busiest worker made 51.5% of the table. Dividing by player alone, one would have made 92.3%.
+
+      Rows sent between workers
+      to their players' homes, with resends           55
+      for rectangles that were kept                  141
+      for rectangles that were taken back             36
+      for rectangles, again after a loss or a crash  103
+      in all                                         335
+      That's 5.15 for each input row.
+
+      Messages and faults
+      messages sent          410
+      messages lost           78
+      messages repeated       58
+      crashes                  3
+      slowdowns                3
+      rectangles reassigned    2
+      rectangles divided       8
+
+      """
+  })
+}
