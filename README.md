@@ -124,8 +124,8 @@ All workers follow the same rules (src/worker.stet), and none is in charge. Each
    the window (src/window.stet). The joined table is the results that the homes accepted.
 
 Once the join has ended, src/unmatched.stet finds the rows that are in none of those results. That
-takes no messages or ticks. src/query.stet reads `--on`, `--window` and `--keep`, and
-src/saving.stet writes the files.
+takes no messages or ticks. src/query.stet reads `--on`, `--window` and `--keep`,
+src/saving.stet writes the files, and src/printing.stet prints the trace and the report.
 
 src/protocol.stet lists the messages. src/world.stet puts the workers on the machines of
 src/machine.stet and the network of src/network.stet, and src/simulation.stet runs it to the end.

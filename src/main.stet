@@ -1,16 +1,17 @@
-// The command line. Only this module and src/saving.stet touch files or print.
+// The command line. No module but this, src/printing.stet and src/saving.stet uses files or prints.
 import cli
 import io
 import system
 import ./chaos
 import ./grid { Limit }
 import ./network { LossPercent, Percent, Unreliability }
+import ./printing { Stream }
 import ./protocol { Cluster, Delay, Speed, WorkerCount }
 import ./query { Keep, Query }
 import ./report
 import ./saving
 import ./season { Season }
-import ./simulation { Faults }
+import ./simulation { Faults, Outcome }
 import ./story
 import ./tables { Rows, Table }
 
@@ -80,49 +81,64 @@ fn read_table(file: cli.File, wanted: Query) -> Table {
   tables.parse(text, wanted) catch e { fail BadInput { message: "{file.text()}: {e}" } }
 }
 
-fn join(shots_file: cli.File, defense_file: cli.File, options: Join) {
-  wanted = query.parse(options.on, options.window, options.keep) catch e {
-    fail BadInput { message: "{e}" }
+fn check_column_names(columns: [Text], wanted: Query) {
+  if not wanted.allows_repeated_columns and query.first_repeat(columns) is some(column) {
+    fail BadInput { message: "the joined table would have two columns named {column}" }
   }
+}
 
+fn check_out_is_no_input(out: Path, shots: Path, defense: Path) {
+  if io.is_same_file(out, shots) or io.is_same_file(out, defense) {
+    fail BadInput { message: "--out is one of the input tables" }
+  }
+}
+
+fn Join.query(self) -> Query {
+  query.parse(@on, @window, @keep) catch e { fail BadInput { message: "{e}" } }
+}
+
+fn Join.cluster(self, wanted: Query, input: Rows) -> Cluster {
+  Cluster {
+    workers: @workers,
+    limit: @limit,
+    speed: @speed,
+    delay: @delay,
+    tables: input.counts(),
+    window: wanted.window?.bounds,
+    piece: @piece,
+  }
+}
+
+fn Join.faults(self, cluster: Cluster, input: Rows) -> Faults {
+  Faults {
+    seed: @seed,
+    network: Unreliability { loss: @loss, repeats: @repeats },
+    mishaps: chaos.schedule(cluster, input, @crashes, @slowdowns, @seed),
+  }
+}
+
+// Runs the workers, and with --trace prints what they do as they go.
+fn Join.simulate(self, cluster: Cluster, input: Rows, stream: Stream) -> Outcome {
+  simulation.run(cluster, @faults(cluster, input), input, (now, outbox) => {
+    if @trace {
+      for line in story.lines(now, outbox) { stream.print_unchecked(line) }
+    }
+  })
+}
+
+fn join(shots_file: cli.File, defense_file: cli.File, options: Join) {
+  wanted = options.query()
   shots = read_table(shots_file, wanted)
   defense = read_table(defense_file, wanted)
   columns = tables.joined_columns(wanted, shots, defense)
-
-  // A plain join has always let a table have several unnamed columns. See NOTES.md.
-  is_plain = options.on is none and options.window is none and options.keep is none
-  if not is_plain and query.first_repeat(columns) is some(column) {
-    fail BadInput { message: "the joined table would have two columns named {column}" }
-  }
-
+  check_column_names(columns, wanted)
   out = options.out.path()
-  if io.is_same_file(out, shots_file.path()) or io.is_same_file(out, defense_file.path()) {
-    fail BadInput { message: "--out is one of the input tables" }
-  }
+  check_out_is_no_input(out, shots_file.path(), defense_file.path())
 
   input = Rows { shots: shots.rows, defense: defense.rows }
-  cluster = Cluster {
-    workers: options.workers,
-    limit: options.limit,
-    speed: options.speed,
-    delay: options.delay,
-    tables: input.counts(),
-    window: wanted.window?.bounds,
-    piece: options.piece,
-  }
-
-  faults = Faults {
-    seed: options.seed,
-    network: Unreliability { loss: options.loss, repeats: options.repeats },
-    mishaps: chaos.schedule(cluster, input, options.crashes, options.slowdowns, options.seed),
-  }
-
-  stream = stream_apart_from(out)
-  outcome = simulation.run(cluster, faults, input, (now, outbox) => {
-    if options.trace {
-      for line in story.lines(now, outbox) { stream.print_line(line) }
-    }
-  })
+  cluster = options.cluster(wanted, input)
+  stream = printing.stream_apart_from(out)
+  outcome = options.simulate(cluster, input, stream)
 
   saving.save(out, add => {
     add(tables.header(columns))
@@ -130,31 +146,7 @@ fn join(shots_file: cli.File, defense_file: cli.File, options: Join) {
     tables.write_unmatched(outcome.unmatched, wanted, shots, defense, add)
   })
 
-  stream.print(report.text(wanted, cluster, outcome))
-}
-
-// Where the trace and the report go.
-type Stream = stdout | stderr
-
-// Standard output, unless the table goes there. A terminal or /dev/null keeps no table to spoil.
-fn stream_apart_from(out: Path) -> Stream {
-  is_device = io.stat(out) is some(found) and found.kind == :char_device
-  if io.is_same_file(out, "/dev/stdout") and not is_device { :stderr } else { :stdout }
-}
-
-fn Stream.print_line(self, line: Str) {
-  match self {
-    :stdout => Console.print(line)
-    :stderr => io.print_error(line)
-  }
-}
-
-// Fails if any of standard output was lost, including the lines before this text.
-fn Stream.print(self, text: Str) {
-  match self {
-    :stdout => io.with_stdout(add => add(text))
-    :stderr => io.print_error(text.trim_suffix("\n"))
-  }
+  stream.print_checked(report.text(wanted, cluster, outcome))
 }
 
 fn run(command: Command) {

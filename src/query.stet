@@ -7,6 +7,7 @@ pub data Query {
   key_columns: List<Text> = [player_column],
   window: ColumnWindow? = none,
   keep: Keep? = none,
+  allows_repeated_columns: Bool = true,  // whether two of the joined table's may have one name
 }
 
 pub data ColumnWindow { column: Text, bounds: Window }
@@ -38,7 +39,14 @@ pub fn parse(on: Str? = none, within: Str? = none, keep: Keep? = none) -> Query 
   key_columns = (on else player_column).split(',').map(column => "{column}")
   if key_columns.has("") { fail BadQuery.blank_key_column }
   if first_repeat(key_columns) is some(column) { fail BadQuery.repeated_key_column(column) }
-  Query { key_columns, window: within.map(text => parse_window(text, key_columns)), keep }
+  Query {
+    key_columns,
+    window: within.map(text => parse_window(text, key_columns)),
+    keep,
+    // A table's unnamed columns all get one name when they're joined. Such tables were accepted
+    // before there were these options, and a command that uses none of them has to go on working.
+    allows_repeated_columns: on is none and within is none and keep is none,
+  }
 }
 
 fn parse_window(text: Str, key_columns: [Text]) -> ColumnWindow {
