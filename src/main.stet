@@ -1,7 +1,6 @@
 // The command line. No module but this, src/printing.stet and src/saving.stet uses files or prints.
 import cli
 import io
-import system
 import ./chaos
 import ./grid { Limit }
 import ./network { LossPercent, Percent, Unreliability }
@@ -157,7 +156,8 @@ fn run(command: Command) {
 }
 
 fn report_error(exit_code: u8, message: Str) -> u8 {
-  io.report(exit_code, "starjoin: {system.unquoted_line(message)}")
+  printing.complain(message)
+  exit_code
 }
 
 fn main() -> u8 {

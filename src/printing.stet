@@ -1,5 +1,9 @@
-// Prints the trace and the report, and keeps them out of the joined table.
+// Prints the trace, the report and any complaint, and keeps them out of the joined table.
 import io
+import system
+
+// Says what went wrong, in one line on standard error.
+pub fn complain(message: Str) { Log.line("starjoin: {system.unquoted_line(message)}") }
 
 // Where the trace and the report go.
 pub type Stream = stdout | stderr
