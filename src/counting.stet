@@ -73,12 +73,12 @@ pub spec fn count_between(
     + Int(start < rows.size <= end and is_counted(last))
 }
 
-pub proof fn copies_in_pieces<T: Exact>(
+pub proof fn copies_in_batches<T: Exact>(
   row: Frozen<Row>,
-  pieces: [T],
+  batches: [T],
   rows_in: fn(T) -> List<Frozen<Row>>,
 ) {
-  claim copies(row, pieces.flat_map(rows_in)) == pieces.sum(piece => copies(row, rows_in(piece)))
+  claim copies(row, batches.flat_map(rows_in)) == batches.sum(each => copies(row, rows_in(each)))
 }
 
 // A sum over different keys, in which only one can count.

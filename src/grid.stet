@@ -5,8 +5,8 @@ import ./rectangle { Cell, Counts, Rectangle }
 
 pub type WorkerId = Size
 
-// The most pairs that a key may be expected to have without being spread, or that one of its
-// rectangles may have.
+// A number of pairs. A grid has two of these: its `limit` decides whether the key is spread, and
+// its `piece_limit` decides how small its rectangles are cut.
 pub type Limit = Int where it >= 1
 
 // One attempt to have a worker join a rectangle. Its number is never used again.
@@ -15,7 +15,7 @@ pub data Lease { number: Int, worker: WorkerId, rectangle: Rectangle }
 pub type Grid {
   pub readonly home: WorkerId,
   pub readonly limit: Limit,        // the key is spread if it's expected to have more pairs
-  pub readonly piece_limit: Limit,  // a rectangle is cut if it is, even one that stays at home
+  pub readonly piece_limit: Limit,  // the most pairs in a rectangle, even one that stays at home
   pub readonly sizes: Sizes,
   pub readonly waiting: List<Rectangle>,
   pub readonly running: Map<Int, Lease> = Map(),
@@ -31,7 +31,7 @@ pub type Grid {
   claim every lease in @done { lease.rectangle.is_within(@sizes.seen) }
   // Nobody is ever lent more pairs at once than either limit.
   claim @piece_limit <= @limit
-  claim every piece in @waiting { fits(piece, @sizes, @piece_limit) }
+  claim every area in @waiting { fits(area, @sizes, @piece_limit) }
   claim every _, lease in @running { lease.rectangle.pairs_within(@sizes.seen) <= @piece_limit }
   claim every lease in @done { lease.rectangle.pairs_within(@sizes.seen) <= @piece_limit }
 
@@ -43,23 +43,23 @@ pub spec fn leases_of(leases: [Lease], cell: Cell) -> Int {
   leases.count(lease => lease.rectangle.has(cell))
 }
 
-spec fn exceeds(rows: Counts, limit: Int) -> Bool { rows.shots * rows.defense > limit }
+spec fn exceeds(rows: Counts, pairs: Int) -> Bool { rows.shots * rows.defense > pairs }
 
-// Whether a piece needs no more cuts for now.
-spec fn fits(piece: Rectangle, sizes: Sizes, limit: Int) -> Bool {
-  piece.pairs_within(sizes.seen) == 0 or piece.pairs_within(sizes.estimate) <= limit
+// Whether a rectangle needs no more cuts for now.
+spec fn fits(area: Rectangle, sizes: Sizes, piece_limit: Int) -> Bool {
+  area.pairs_within(sizes.seen) == 0 or area.pairs_within(sizes.estimate) <= piece_limit
 }
 
-// Whether `piece` is `whole`, or comes from it by a series of cuts, each across the longer side of
-// a rectangle that was expected to exceed the limit.
-spec fn is_cut_from(piece: Rectangle, whole: Rectangle, expected: Counts, limit: Int) -> Bool {
+// Whether `area` is `whole`, or comes from it by a series of cuts, each across the longer side of
+// a rectangle that was expected to exceed the piece limit.
+spec fn is_cut_from(area: Rectangle, whole: Rectangle, expected: Counts, piece_limit: Int) -> Bool {
   decreases whole.shots.end - whole.shots.start + whole.defense.end - whole.defense.start
 
-  piece == whole
-    or (whole.pairs_within(expected) > limit
+  area == whole
+    or (whole.pairs_within(expected) > piece_limit
       and whole.cut(expected) is some((first, second))
-      and (is_cut_from(piece, first, expected, limit)
-        or is_cut_from(piece, second, expected, limit)))
+      and (is_cut_from(area, first, expected, piece_limit)
+        or is_cut_from(area, second, expected, piece_limit)))
 }
 
 // Whether it has these settings, and hasn't counted a row or made a lease.
@@ -84,7 +84,10 @@ pub fn Grid.new(home: WorkerId, limit: Limit, piece_limit: Limit, tables: Counts
 
 pub fn Grid.is_heavy(self) -> Bool { @sizes.estimate.pairs() > @limit }
 
-pub fn Grid.needs_cutting(self) -> Bool { @sizes.estimate.pairs() > @piece_limit }
+pub fn Grid.needs_cutting(self) -> Bool { needs_cutting(@sizes, @piece_limit) }
+
+// This takes just the fields, since `reshape` asks it while the grid's claims don't hold.
+fn needs_cutting(sizes: Sizes, piece_limit: Limit) -> Bool { sizes.estimate.pairs() > piece_limit }
 
 pub fn Grid.is_finished(self) -> Bool {
   // In a finished grid, each of the key's pairs is in exactly one accepted result.
@@ -106,16 +109,19 @@ pub fn Grid.reshape(edit self, sizes: Sizes) {
   claim exceeds(sizes.estimate, @piece_limit) or @waiting.size <= (old @waiting).size
 
   // Merging cuts nothing, and each cut after that is across the longer side.
-  claim every piece in @waiting {
+  claim every area in @waiting {
     any whole in merge_neighbors(old @waiting, sizes.ceiling) {
-      is_cut_from(piece, whole, sizes.estimate, @piece_limit)
+      is_cut_from(area, whole, sizes.estimate, @piece_limit)
     }
   }
 
   wholes = merge_neighbors(@waiting, sizes.ceiling)
   @sizes = sizes
-  is_too_large = sizes.estimate.pairs() > @piece_limit
-  @waiting = if is_too_large { cut_all(wholes, sizes, @piece_limit) } else { wholes }
+  @waiting = if needs_cutting(sizes, @piece_limit) {
+    cut_all(wholes, sizes, @piece_limit)
+  } else {
+    wholes
+  }
 }
 
 // Drops what lies beyond the ceiling, and merges what's left. Cutting leaves two halves next to
@@ -159,37 +165,38 @@ spec fn is_kept_whole(area: Rectangle, ceiling: Counts, wholes: [Rectangle]) -> 
   }
 }
 
-fn cut_all(wholes: [Rectangle], sizes: Sizes, limit: Limit) -> List<Rectangle> {
+fn cut_all(wholes: [Rectangle], sizes: Sizes, piece_limit: Limit) -> List<Rectangle> {
   claim every cell: Cell { holders(result, cell) == holders(wholes, cell) }
-  claim every piece in result { fits(piece, sizes, limit) }
-  claim every piece in result {
-    any whole in wholes { is_cut_from(piece, whole, sizes.estimate, limit) }
+  claim every area in result { fits(area, sizes, piece_limit) }
+  claim every area in result {
+    any whole in wholes { is_cut_from(area, whole, sizes.estimate, piece_limit) }
   }
 
-  var pieces = List<Rectangle>()
-  for whole in wholes { cut_to_fit(whole, sizes, limit, edit pieces) }
-  pieces
+  var areas = List<Rectangle>()
+  for whole in wholes { cut_to_fit(whole, sizes, piece_limit, edit areas) }
+  areas
 }
 
-// Halves a rectangle until no piece is expected to exceed the limit. A piece that no pair has
-// arrived in is left whole for now, since an early estimate can be far too high.
-fn cut_to_fit(whole: Rectangle, sizes: Sizes, limit: Limit, edit pieces: List<Rectangle>) {
+// Halves a rectangle until none of the results is expected to exceed the piece limit. One that no
+// pair has arrived in is left whole for now, since an early estimate can be far too high.
+fn cut_to_fit(whole: Rectangle, sizes: Sizes, piece_limit: Limit, edit areas: List<Rectangle>) {
   claim every cell: Cell {
-    holders(pieces, cell) == holders(old pieces, cell) + Int(whole.has(cell))
+    holders(areas, cell) == holders(old areas, cell) + Int(whole.has(cell))
   }
 
-  claim (old pieces).is_prefix_of(pieces)
-  claim every at in (old pieces).size..pieces.size {
-    fits(pieces[at], sizes, limit) and is_cut_from(pieces[at], whole, sizes.estimate, limit)
+  claim (old areas).is_prefix_of(areas)
+  claim every at in (old areas).size..areas.size {
+    fits(areas[at], sizes, piece_limit)
+      and is_cut_from(areas[at], whole, sizes.estimate, piece_limit)
   }
 
-  is_too_large = whole.clipped(sizes.estimate) is some(expected) and expected.pairs() > limit
+  is_too_large = whole.clipped(sizes.estimate) is some(expected) and expected.pairs() > piece_limit
   has_arrivals = whole.clipped(sizes.seen) is not none
   if is_too_large and has_arrivals and whole.cut(sizes.estimate) is some((first, second)) {
-    cut_to_fit(first, sizes, limit, edit pieces)
-    cut_to_fit(second, sizes, limit, edit pieces)
+    cut_to_fit(first, sizes, piece_limit, edit areas)
+    cut_to_fit(second, sizes, piece_limit, edit areas)
   } else {
-    pieces.push(whole)
+    areas.push(whole)
   }
 }
 
@@ -206,8 +213,8 @@ pub fn Grid.lend(edit self, number: Int, worker: WorkerId) -> Lease? {
 
   // Lending cuts nothing.
   claim if result is some(lease) {
-    any at, piece in old @waiting {
-      piece == lease.rectangle and @waiting == (old @waiting).without(at)
+    any at, area in old @waiting {
+      area == lease.rectangle and @waiting == (old @waiting).without(at)
     }
   } else {
     identical(self, old self)

@@ -1,8 +1,8 @@
 fn counts(shots: Size, defense: Size) -> Counts { Counts { shots, defense } }
 
 // A grid at worker 0, for a key whose rows have all arrived.
-fn settled(seen: Counts, limit: Limit, piece: Limit? = none) -> Grid {
-  var grid = Grid.new(0, limit, piece else limit, seen)
+fn settled(seen: Counts, limit: Limit, piece_limit: Limit? = none) -> Grid {
+  var grid = Grid.new(0, limit, piece_limit else limit, seen)
   grid.reshape(estimate.sizes(seen, seen, seen))
   grid
 }
@@ -22,16 +22,16 @@ test "a key one pair over the limit is cut and may be spread" {
   expect grid.lend(0, 1) is not none
 }
 
-test "a key at the limit is cut to fit a smaller piece, and still stays at home" {
-  var grid = settled(counts(6, 4), 24, piece: 11)
+test "a key at the limit is cut to fit a smaller piece limit, and still stays at home" {
+  var grid = settled(counts(6, 4), 24, piece_limit: 11)
   expect grid.shapes() == List.filled(4, counts(3, 2))
   expect grid.lend(0, 1) is none
   expect grid.lend(0, 0) is not none and not grid.divide(0)
 }
 
-test "a rectangle of just the piece's size stays whole" {
-  expect settled(counts(6, 4), 100, piece: 24).shapes() == [counts(6, 4)]
-  expect settled(counts(6, 4), 23, piece: 12).shapes() == [counts(3, 4), counts(3, 4)]
+test "a rectangle of just the piece limit stays whole" {
+  expect settled(counts(6, 4), 100, piece_limit: 24).shapes() == [counts(6, 4)]
+  expect settled(counts(6, 4), 23, piece_limit: 12).shapes() == [counts(3, 4), counts(3, 4)]
 }
 
 test "the grid turns when the other side proves to be the longer one" {
@@ -60,13 +60,13 @@ test "a wild early estimate makes few rectangles" {
 }
 
 // A sliver copies many rows for few pairs, which is the harm that cutting the longer side prevents.
-test "no piece is a sliver, unless the key's rectangle is that thin" {
+test "no rectangle is a sliver, unless the key's whole one is that thin" {
   limit = each(1, 7, 30, 100)
   for shots in 1..30 {
     for defense in 1..30 {
-      for piece in settled(counts(shots, defense), limit).shapes() {
-        expect piece.shots == shots or piece.defense <= 2 * piece.shots + 1
-        expect piece.defense == defense or piece.shots <= 2 * piece.defense + 1
+      for shape in settled(counts(shots, defense), limit).shapes() {
+        expect shape.shots == shots or shape.defense <= 2 * shape.shots + 1
+        expect shape.defense == defense or shape.shots <= 2 * shape.defense + 1
       }
     }
   }
@@ -102,9 +102,9 @@ type Steps = List<Step> where it.size <= 20
 test "any history ends with each pair done once, within both limits" (
   steps: Steps,
   limit: SmallLimit,
-  piece: SmallLimit,
+  chosen: SmallLimit,
 ) {
-  piece_limit = min(piece, limit)
+  piece_limit = min(chosen, limit)
   var tables = rectangle.no_rows
   for step in steps {
     if step is :arrive(mine, others) {

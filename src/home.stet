@@ -8,10 +8,10 @@ import ./tables { Key, Rows }
 
 type Loan { key: Key, lease: Lease, sent_at: Tick }
 
-// What this home knows of a worker.
+// What this home knows of a worker. A worker owes the rectangles of its open loans.
 type Peer {
-  rectangles_lent: Int = 0,
-  pairs_lent: Int = 0,
+  rectangles_owed: Int = 0,
+  pairs_owed: Int = 0,
   quiet_since: Tick = 0,  // its last letter, or else when it began to owe this home a result
   times_silent: Int = 0,
   avoided_until: Tick = 0,  // it's lent no heavy key's rectangle before then
@@ -159,7 +159,7 @@ fn Home.reassign_from_silent(edit self, now: Tick, edit out: Outbox) {
     invariant @keeps_grants(old self, out, old out)
 
     peer = @memory.peers[worker]
-    if peer.pairs_lent == 0 or now - peer.quiet_since < @patience(worker) { continue }
+    if peer.pairs_owed == 0 or now - peer.quiet_since < @patience(worker) { continue }
     @memory.peers[worker].times_silent += 1
     @avoid(worker, now)
     for loan in @memory.loans.values().filter(each => each.lease.worker == worker) {
@@ -227,8 +227,8 @@ fn Home.lend_heavy(edit self, now: Tick, edit out: Outbox) {
 // at each round trip, and may be divided, so a high limit mustn't let small ones pile up.
 fn Home.has_room(self, worker: WorkerId) -> Bool {
   peer = @memory.peers[worker]
-  peer.pairs_lent < @cluster.speed * @cluster.round_trip()
-    or (peer.pairs_lent < @cluster.piece_limit() and peer.rectangles_lent < longest_backlog)
+  peer.pairs_owed < @cluster.speed * @cluster.round_trip()
+    or (peer.pairs_owed < @cluster.piece_limit() and peer.rectangles_owed < longest_backlog)
 }
 
 // Ties rotate. Otherwise the same few workers would get every rectangle that's ready while the
@@ -237,8 +237,8 @@ fn Home.least_loaded(self, now: Tick) -> WorkerId? {
   var best: WorkerId? = none
   for offset in 0..@cluster.workers {
     worker = (@id + @roster.next_lease + offset) % @cluster.workers
-    load = @memory.peers[worker].pairs_lent
-    is_lighter = if best is some(other) { load < @memory.peers[other].pairs_lent } else { true }
+    load = @memory.peers[worker].pairs_owed
+    is_lighter = if best is some(other) { load < @memory.peers[other].pairs_owed } else { true }
     if is_lighter and @has_room(worker) and @memory.peers[worker].is_trusted(now) { best = worker }
   }
 
@@ -275,15 +275,15 @@ fn Home.send_rows(edit self, number: Int, now: Tick, edit out: Outbox) {
 fn Home.open_loan(edit self, key: Key, lease: Lease, now: Tick) {
   @memory.loans[lease.number] = Loan { key, lease, sent_at: now }
   edit peer = @memory.peers[lease.worker]
-  if peer.pairs_lent == 0 { peer.quiet_since = now }
-  peer.rectangles_lent += 1
-  peer.pairs_lent += lease.rectangle.pairs()
+  if peer.pairs_owed == 0 { peer.quiet_since = now }
+  peer.rectangles_owed += 1
+  peer.pairs_owed += lease.rectangle.pairs()
 }
 
 fn Home.close_loan(edit self, number: Int) -> Loan? {
   loan = try @memory.loans.swap_remove(number)
   edit peer = @memory.peers[loan.lease.worker]
-  peer.rectangles_lent -= 1
-  peer.pairs_lent -= loan.lease.rectangle.pairs()
+  peer.rectangles_owed -= 1
+  peer.pairs_owed -= loan.lease.rectangle.pairs()
   loan
 }

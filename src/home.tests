@@ -11,8 +11,9 @@ fn assignments(out: Outbox) -> List<Assignment> {
 }
 
 // Worker 0 of three, which has received both tables whole.
-fn home_with(input: Rows, limit: Limit, piece: Limit? = none) -> Home {
-  var home = Home.new(0, Cluster { ..samples.cluster(3, limit, input), piece })
+fn home_with(input: Rows, limit: Limit, piece_limit: Limit? = none) -> Home {
+  var home =
+    Home.new(0, Cluster { ..samples.cluster(3, limit, input), chosen_piece_limit: piece_limit })
   var out = Outbox { worker: 0 }
   home.on_batch(1, 0, input, input.counts(), edit out)
   home
@@ -59,10 +60,10 @@ test "rectangles are held back until a worker finishes one" {
   expect home.is_finished() and out.events.size == 4
 }
 
-test "small pieces are held back too, however high the limit is" {
-  var spread = home_with(samples.rows("aaaaaaaa", "aaaa"), 31, piece: 8)
+test "small rectangles are held back too, however high the limit is" {
+  var spread = home_with(samples.rows("aaaaaaaa", "aaaa"), 31, piece_limit: 8)
   expect assignments(spread.step(0)).map(each => each.to) == [0, 1, 2]
-  var at_home = home_with(samples.rows("aaaaaaaa", "aaaa"), 32, piece: 8)
+  var at_home = home_with(samples.rows("aaaaaaaa", "aaaa"), 32, piece_limit: 8)
   expect assignments(at_home.step(0)).map(each => each.to) == [0]
 }
 

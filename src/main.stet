@@ -104,7 +104,7 @@ fn Join.cluster(self, wanted: Query, input: Rows) -> Cluster {
     delay: @delay,
     tables: input.counts(),
     window: wanted.window?.bounds,
-    piece: @piece,
+    chosen_piece_limit: @piece,
   }
 }
 

@@ -21,11 +21,11 @@ pub data Cluster {
   delay: Delay,    // the most ticks that a message takes
   tables: Counts,  // the rows in each whole table
   window: Window? = none,
-  piece: Limit? = none,  // the most pairs in a rectangle, if the user chose that
-} where (piece else limit) <= limit
+  chosen_piece_limit: Limit? = none,  // the value of --piece, if it was given
+} where (chosen_piece_limit else limit) <= limit
 
 // The most pairs that a worker may be given in one rectangle.
-pub fn Cluster.piece_limit(self) -> Limit { @piece else @limit }
+pub fn Cluster.piece_limit(self) -> Limit { @chosen_piece_limit else @limit }
 
 // The worker that ordinary division by key would give all of this key's pairs to. Here it
 // collects the key's rows and keeps the key's grid.

@@ -34,7 +34,7 @@ pub fn text(wanted: Query, cluster: Cluster, outcome: Outcome) -> Text {
     + "in {outcome.ticks.with_commas()} ticks.\n"
     + "Unmatched shots: {outcome.unmatched.shots.size.with_commas()}. "
     + "Unmatched defensive events: {outcome.unmatched.defense.size.with_commas()}.\n"
-  if cluster.piece is not none {
+  if cluster.chosen_piece_limit is not none {
     most = outcome.counted.largest_rectangle
     summary += "Most comparisons in one rectangle: {most.with_commas()}.\n"
   }

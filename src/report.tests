@@ -186,7 +186,7 @@ fn Watched.fault_lines(self) -> List<Text> {
 }
 
 fn Watched.piece_lines(self) -> List<Text> {
-  if @cluster.piece is none { return [] }
+  if @cluster.chosen_piece_limit is none { return [] }
   sizes = @events.filter_map(((_, event)) => {
     :lent(_, lease, _) = event else return none
     lease.rectangle.pairs()
@@ -234,7 +234,7 @@ test "so does the report of a run with every kind of trouble" {
   cluster = Cluster {
     ..samples.cluster(4, 40, input),
     window: each(none, Window { low: -3, high: 0 }),
-    piece: each(none, 30),
+    chosen_piece_limit: each(none, 30),
   }
 
   var fates = Set<Fate>(), divided = 0, reassigned = 0

@@ -76,8 +76,8 @@ pub fn Trial.input(self) -> Rows { rows(letters(@shots), letters(@defense)) }
 
 pub fn Trial.cluster(self) -> Cluster {
   within = @reach.map(reach => Window { low: reach.low, high: reach.low + reach.width })
-  piece = @piece_limit.map(pairs => min(pairs, @setup.limit))
-  Cluster { ..@setup.cluster(@input()), window: within, piece }
+  chosen_piece_limit = @piece_limit.map(pairs => min(pairs, @setup.limit))
+  Cluster { ..@setup.cluster(@input()), window: within, chosen_piece_limit }
 }
 
 fn letters(streaks: Streaks) -> Text {

@@ -52,8 +52,8 @@ pub fn run<E>(
 
   // No worker is ever given more pairs in a rectangle than the user asked for, or than the limit.
   claim if succeeds {
-    world.give_at_most(result.counted.letters, cluster.piece else cluster.limit)
-      and result.counted.largest_rectangle <= (cluster.piece else cluster.limit)
+    world.give_at_most(result.counted.letters, cluster.chosen_piece_limit else cluster.limit)
+      and result.counted.largest_rectangle <= (cluster.chosen_piece_limit else cluster.limit)
   }
 
   wires = Network.new(cluster.delay, faults.network, random.new(faults.seed))

@@ -45,7 +45,7 @@ fn checked_run(cluster: Cluster, faults: Faults, input: Rows) -> Run {
       expect not lent.has(ticket)
       lent[ticket] = (key, lease)
       expect lease.rectangle.pairs() <= cluster.limit
-      if cluster.piece is some(most) { expect lease.rectangle.pairs() <= most }
+      if cluster.chosen_piece_limit is some(most) { expect lease.rectangle.pairs() <= most }
       expect lease.worker == out.worker or estimate.shots * estimate.defense > cluster.limit
     }
 
@@ -92,19 +92,20 @@ test "with a limit that nobody reaches, it's ordinary division by key" {
   expect result.outcome.grids.all((_, each) => each.done.all(lease => lease.worker == each.home))
 }
 
-test "small pieces don't spread a key that's under the limit" {
+test "a small piece limit doesn't spread a key that's under the limit" {
   input = one_star()
-  result =
-    checked_run(Cluster { ..samples.cluster(4, 40 * 30, input), piece: 10 }, Faults {}, input)
+  cluster = Cluster { ..samples.cluster(4, 40 * 30, input), chosen_piece_limit: 10 }
+  result = checked_run(cluster, Faults {}, input)
   expect result.outcome.grids.all((_, each) => each.done.all(lease => lease.worker == each.home))
   expect result.events.any(event => event is :reshaped(key, _, _) and key == samples.key("b"))
 }
 
-test "a piece as large as the limit changes nothing" (trial: samples.Trial) {
+test "a piece limit as large as the limit changes nothing" (trial: samples.Trial) {
   set_time_limit(120s)
   input = trial.input()
-  plain = Cluster { ..trial.cluster(), piece: none }
-  expect checked_run(Cluster { ..plain, piece: plain.limit }, trial.faults(), input).events
+  plain = Cluster { ..trial.cluster(), chosen_piece_limit: none }
+  at_limit = Cluster { ..plain, chosen_piece_limit: plain.limit }
+  expect checked_run(at_limit, trial.faults(), input).events
     == checked_run(plain, trial.faults(), input).events
 }
 
@@ -166,7 +167,7 @@ fn two_stars() -> Rows { samples.rows("aaab".repeat(4) + "bbbbc", "cab".repeat(4
 test "any worker may crash at any tick, briefly or for long" {
   set_time_limit(120s)
   input = two_stars()
-  cluster = Cluster { ..samples.cluster(3, 12, input), piece: each(none, 2) }
+  cluster = Cluster { ..samples.cluster(3, 12, input), chosen_piece_limit: each(none, 2) }
   worker_id = each(0..3)
   ticks = each(0, 2, 40)
   for at in 0..checked_run(cluster, Faults {}, input).outcome.ticks {

@@ -170,8 +170,8 @@ pub fn write_pairs<E>(pairs: [Pair], wanted: Query, add: fn([u8]) fails E) {
   first = pairs.first() else return
   key_cells = first.shot.key.cells()
   var writer = new_writer()
-  for piece in pairs.chunks(lines_at_once) {
-    for pair in piece {
+  for chunk in pairs.chunks(lines_at_once) {
+    for pair in chunk {
       for cell in key_cells { writer.write_cell(cell) }
       for cell in pair.shot.cells { writer.write_cell(cell) }
       for cell in pair.defense.cells { writer.write_cell(cell) }

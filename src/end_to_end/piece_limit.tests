@@ -2,7 +2,7 @@
 import server/scenarios { run_command }
 import /src/main { calm, joined, refusal, with_tool }
 
-test "--piece cuts a key that's under the limit, and its home joins every piece" with scenarios {
+test "--piece cuts a key that's under the limit, and its home joins all of it" with scenarios {
   with_tool(() => {
     (out, printed) = joined(
       "player\n" + "a\n".repeat(12),

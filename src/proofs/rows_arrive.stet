@@ -166,7 +166,7 @@ proof fn batches_add_up(
     == if cluster.home_of(row.key) == home { copies(row, table) } else { 0 }
 
   chunks_are_the_table(batches, table, cluster.workers, row)
-  counting.copies_in_pieces(row, batches, batch => rows_of(row.key, rows_in(batch)))
+  counting.copies_in_batches(row, batches, batch => rows_of(row.key, rows_in(batch)))
   prove every batch in batches {
     copies(row, rows_of(row.key, rows_in(batch)))
       == if cluster.home_of(row.key) == home {
