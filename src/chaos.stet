@@ -3,7 +3,7 @@ import random
 import ./machine { Mishap, MishapKind }
 import ./protocol { Cluster, Tick }
 import ./scanner
-import ./tables { Key, Rows }
+import ./table_rows { Key, Rows }
 
 // A mishap lasts up to this many round trips, so some pass unnoticed and some exhaust a home's
 // patience.

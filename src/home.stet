@@ -4,7 +4,7 @@ import ./grid { Lease, WorkerId }
 import ./protocol { Cluster, Outbox, Tick }
 import ./rectangle { Counts }
 import ./roster { Roster }
-import ./tables { Key, Rows }
+import ./table_rows { Key, Rows }
 
 type Loan { key: Key, lease: Lease, sent_at: Tick }
 

@@ -1,5 +1,5 @@
 // Compares the rows of one rectangle, a little at a time, and keeps the pairs that fit the window.
-import ./tables { Pair, Rows }
+import ./table_rows { Pair, Rows }
 import ./window { Window }
 
 pub type Job {

@@ -3,7 +3,7 @@
 import ./grid { WorkerId }
 import ./job { Job, Output }
 import ./protocol { Cluster, Letter, Outbox, Tick }
-import ./tables { Rows }
+import ./table_rows { Rows }
 
 // Each home numbers its own leases.
 pub data Ticket { home: WorkerId, lease: Int }

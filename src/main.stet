@@ -3,6 +3,8 @@ import cli
 import io
 import ./chaos
 import ./grid { Limit }
+import ./input_table
+import ./joined_table
 import ./network { LossPercent, Percent, Unreliability }
 import ./printing { Stream }
 import ./protocol { Cluster, Delay, Speed, WorkerCount }
@@ -12,7 +14,7 @@ import ./saving
 import ./season { Season }
 import ./simulation { Faults, Outcome }
 import ./story
-import ./tables { Rows, Table }
+import ./table_rows { Rows }
 
 // Joins shots with defensive events on simulated workers, which share the star players' pairs.
 type Command =
@@ -75,9 +77,9 @@ fn generate(shots: Path, defense: Path, options: Generate) {
   }
 }
 
-fn read_table(file: cli.File, wanted: Query) -> Table {
+fn read_table(file: cli.File, wanted: Query) -> input_table.Table {
   text = io.read_text(file.path()) catch e { fail BadInput { message: "{e}" } }
-  tables.parse(text, wanted) catch e { fail BadInput { message: "{file.text()}: {e}" } }
+  input_table.parse(text, wanted) catch e { fail BadInput { message: "{file.text()}: {e}" } }
 }
 
 fn check_column_names(columns: [Text], wanted: Query) {
@@ -129,7 +131,7 @@ fn join(shots_file: cli.File, defense_file: cli.File, options: Join) {
   wanted = options.query()
   shots = read_table(shots_file, wanted)
   defense = read_table(defense_file, wanted)
-  columns = tables.joined_columns(wanted, shots, defense)
+  columns = joined_table.joined_columns(wanted, shots, defense)
   check_column_names(columns, wanted)
   out = options.out.path()
   check_out_is_no_input(out, shots_file.path(), defense_file.path())
@@ -140,9 +142,9 @@ fn join(shots_file: cli.File, defense_file: cli.File, options: Join) {
   outcome = options.simulate(cluster, input, stream)
 
   saving.save(out, add => {
-    add(tables.header(columns))
-    for part in outcome.parts { tables.write_pairs(part.pairs, wanted, add) }
-    tables.write_unmatched(outcome.unmatched, wanted, shots, defense, add)
+    add(joined_table.header(columns))
+    for part in outcome.parts { joined_table.write_pairs(part.pairs, wanted, add) }
+    joined_table.write_unmatched(outcome.unmatched, wanted, shots, defense, add)
   })
 
   stream.print_checked(report.text(wanted, cluster, outcome))

@@ -3,7 +3,7 @@
 import fnv
 import ./grid { Lease, Limit, WorkerId }
 import ./rectangle { Counts }
-import ./tables { Key, Rows }
+import ./table_rows { Key, Rows }
 import ./window { Window }
 
 // A moment of simulated time.

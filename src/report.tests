@@ -6,7 +6,7 @@ import ./network { Unreliability }
 import ./protocol { Event, Letter }
 import ./samples
 import ./simulation { Faults }
-import ./tables { Key, Rows }
+import ./table_rows { Key, Rows }
 import ./window { Window }
 
 // A letter with a rectangle's rows, which may be `kept`, `taken_back` or sent `again`.

@@ -4,7 +4,7 @@ import ./estimate
 import ./grid { Grid, Lease, WorkerId }
 import ./protocol { Cluster, Letter, Outbox }
 import ./rectangle { Counts, no_rows }
-import ./tables { Key, Row, Rows, rows_of }
+import ./table_rows { Key, Row, Rows, rows_of }
 
 // The rows that share a key. A row's position in `rows` is its position in the grid, so rows are
 // only ever appended.

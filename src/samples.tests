@@ -4,7 +4,7 @@ import ./machine { Mishap, MishapKind }
 import ./network { Unreliability }
 import ./protocol { Cluster, WorkerCount }
 import ./simulation { Faults }
-import ./tables { Key, Row, Rows }
+import ./table_rows { Key, Row, Rows }
 import ./window { Value, Window }
 
 pub fn key(cell: Str) -> Key { Key.new([cell]) }

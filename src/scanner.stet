@@ -3,7 +3,7 @@
 import ./grid { WorkerId }
 import ./protocol { Cluster, Message, Outbox, Tick }
 import ./rectangle { Counts }
-import ./tables { Row, Rows }
+import ./table_rows { Row, Rows }
 
 // The rows of each table that a worker reads in one turn.
 pub const chunk_rows = 8

@@ -1,10 +1,13 @@
+import ./input_table
 import ./query { Query }
-import ./tables
 
 fn rows_by_player(season: Season, kind: Kind, rows: Size) -> Map<Text, Int> {
   var text = List<u8>(), counts = Map<Text, Int>()
   season.write(kind, rows, line => text.extend(line))
-  for row in tables.parse(text.utf8_lossy(), Query {}).rows { counts.increment(row.key.label()) }
+  for row in input_table.parse(text.utf8_lossy(), Query {}).rows {
+    counts.increment(row.key.label())
+  }
+
   expect counts.values().sum() == rows
   counts
 }

@@ -4,7 +4,7 @@ import ./grid { Grid }
 import ./machine { Mishap }
 import ./network { Network, Traffic, Unreliability }
 import ./protocol { Cluster, Outbox, Tick }
-import ./tables { Key, Rows }
+import ./table_rows { Key, Rows }
 import ./tally { Tally }
 import ./unmatched
 import ./world { Part, World }

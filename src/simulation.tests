@@ -3,7 +3,7 @@ import ./joiner { Ticket }
 import ./protocol { Event }
 import ./rectangle { Counts }
 import ./samples
-import ./tables { Row }
+import ./table_rows { Row }
 import ./window { Window }
 
 // `letters` includes those that a worker sends to itself, which take time too.

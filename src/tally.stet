@@ -1,7 +1,7 @@
 // Counts the work, copying and trouble in a run, by watching what the workers send and note.
 import ./grid { Lease, WorkerId }
 import ./protocol { Event, Letter, Outbox }
-import ./tables { Key }
+import ./table_rows { Key }
 
 // Rows are counted each time that they're sent from one worker to another, even if they're lost.
 pub data Load { pairs_compared: Int = 0, rows_sent_to_it: Int = 0 }

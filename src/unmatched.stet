@@ -2,7 +2,7 @@
 // rectangle may have one in another. So this goes by the whole table of accepted results.
 part proofs/partners
 
-import ./tables { Pair, Row, Rows }
+import ./table_rows { Pair, Row, Rows }
 import ./window { Window }
 import ./world { Part }
 

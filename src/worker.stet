@@ -6,7 +6,7 @@ import ./joiner { Joiner, Ticket }
 import ./protocol { Cluster, Letter, Outbox, Tick }
 import ./roster { Batch }
 import ./scanner { Scanner }
-import ./tables { Rows }
+import ./table_rows { Rows }
 
 pub data Worker { scanner: Scanner, home: Home, joiner: Joiner }
 

@@ -12,7 +12,7 @@ import ./protocol { Cluster, Letter, Outbox, Tick }
 import ./rectangle { Cell }
 import ./roster { Batch, Group, Roster, defense_of, shots_of }
 import ./scanner { bound_for, chunk_of, chunk_start }
-import ./tables { Key, Pair, Row, Rows, copies, rows_of, times_made }
+import ./table_rows { Key, Pair, Row, Rows, copies, rows_of, times_made }
 import ./tally { Tally }
 import ./window { Window }
 import ./worker { Worker }
