@@ -1,71 +1,98 @@
 // Writes the joined table as CSV.
 import csv
 import ./input_table { Table }
-import ./query { Query }
-import ./table_rows { Key, Pair, Rows }
+import ./query { Keep, Query }
+import ./table_rows { Pair, Rows }
+import ./world { Part }
 
-// The joined table's columns. The prefixes keep the two tables' own apart.
-pub fn joined_columns(wanted: Query, shots: Table, defense: Table) -> List<Text> {
-  var columns = wanted.key_columns
-    + shots.columns.map(column => "shot_{column}")
-    + defense.columns.map(column => "defense_{column}")
-  if wanted.keep is not none { columns.push("found_in") }
+// The columns of the joined table, by where they come from.
+pub type Layout {
+  key_columns: List<Text>,
+  shot_columns: List<Text>,
+  event_columns: List<Text>,
+  keep: Keep?,
+}
+
+// The prefixes keep the two tables' own columns apart.
+pub fn Layout.new(wanted: Query, shots: Table, defense: Table) -> Layout {
+  Layout {
+    key_columns: wanted.key_columns,
+    shot_columns: shots.columns.map(column => "shot_{column}"),
+    event_columns: defense.columns.map(column => "defense_{column}"),
+    keep: wanted.keep,
+  }
+}
+
+// What goes in one line: the header, a pair or an unmatched row.
+data Line { key: [Str], shot: [Text], event: [Text], found_in: Str }
+
+// Visits a line's cells from left to right.
+fn Layout.each_cell(self, line: Line, visit: fn(Str)) {
+  for cell in line.key { visit(cell) }
+  for cell in line.shot { visit(cell) }
+  for cell in line.event { visit(cell) }
+  if @keep is not none { visit(line.found_in) }
+}
+
+pub fn Layout.columns(self) -> List<Text> {
+  key = @key_columns.map(column => column[..])
+  header = Line { key, shot: @shot_columns, event: @event_columns, found_in: "found_in" }
+  var columns = List<Text>()
+  @each_cell(header, column => columns.push(column))
   columns
 }
 
-pub fn header(columns: [Text]) -> Text {
+// Passes `add` the header, the pairs, and then those unmatched rows that the user wants kept.
+pub fn Layout.write<E>(self, parts: [Part], unmatched: Rows, add: fn([u8]) fails E) {
   var writer = new_writer()
-  for column in columns { writer.write_cell(column) }
-  writer.take_text()
+  writer.write_row(@columns())
+  add(writer.take_text())
+  for part in parts { @write_pairs(part.pairs, add) }
+  @write_unmatched(unmatched, add)
 }
 
 // A new text for each line would take much of a large join's time.
 const lines_at_once = 64
 
-// Passes pairs that share a key to `add`, as lines of the joined table.
-pub fn write_pairs<E>(pairs: [Pair], wanted: Query, add: fn([u8]) fails E) {
+// The pairs have to share a key.
+fn Layout.write_pairs<E>(self, pairs: [Pair], add: fn([u8]) fails E) {
   first = pairs.first() else return
-  key_cells = first.shot.key.cells()
+  key = first.shot.key.cells()
   var writer = new_writer()
   for chunk in pairs.chunks(lines_at_once) {
     for pair in chunk {
-      for cell in key_cells { writer.write_cell(cell) }
-      for cell in pair.shot.cells { writer.write_cell(cell) }
-      for cell in pair.defense.cells { writer.write_cell(cell) }
-      if wanted.keep is not none { writer.write_cell("both") }
-      writer.end_row()
+      line = Line { key, shot: pair.shot.cells, event: pair.defense.cells, found_in: "both" }
+      @write_line(line, edit writer)
     }
 
     add(writer.take_text())
   }
 }
 
-// Passes `add` a line for each of these rows that the user wants kept, shots first.
-pub fn write_unmatched<E>(
-  rows: Rows,
-  wanted: Query,
-  shots: Table,
-  defense: Table,
-  add: fn([u8]) fails E,
-) {
-  if wanted.keep is some(:shots | :both) {
-    blanks: List<Text> = List.filled(defense.columns.size, "")
-    for row in rows.shots { add(unmatched_line(row.key, row.cells, blanks, "shots")) }
+fn Layout.write_unmatched<E>(self, rows: Rows, add: fn([u8]) fails E) {
+  var writer = new_writer()
+  if @keep is some(:shots | :both) {
+    blanks: List<Text> = List.filled(@event_columns.size, "")
+    for row in rows.shots {
+      key = row.key.cells()
+      @write_line(Line { key, shot: row.cells, event: blanks, found_in: "shots" }, edit writer)
+      add(writer.take_text())
+    }
   }
 
-  if wanted.keep is some(:defense | :both) {
-    blanks: List<Text> = List.filled(shots.columns.size, "")
-    for row in rows.defense { add(unmatched_line(row.key, blanks, row.cells, "defense")) }
+  if @keep is some(:defense | :both) {
+    blanks: List<Text> = List.filled(@shot_columns.size, "")
+    for row in rows.defense {
+      key = row.key.cells()
+      @write_line(Line { key, shot: blanks, event: row.cells, found_in: "defense" }, edit writer)
+      add(writer.take_text())
+    }
   }
 }
 
-fn unmatched_line(key: Key, shot_cells: [Text], event_cells: [Text], found_in: Str) -> Text {
-  var writer = new_writer()
-  for cell in key.cells() { writer.write_cell(cell) }
-  for cell in shot_cells { writer.write_cell(cell) }
-  for cell in event_cells { writer.write_cell(cell) }
-  writer.write_cell(found_in)
-  writer.take_text()
+fn Layout.write_line(self, line: Line, edit writer: csv.Writer) {
+  @each_cell(line, cell => writer.write_cell(cell))
+  writer.end_row()
 }
 
 fn new_writer() -> csv.Writer { csv.Writer.for_programs(',', line_ending: :lf) }

@@ -3,8 +3,8 @@ import cli
 import io
 import ./chaos
 import ./grid { Limit }
-import ./input_table
-import ./joined_table
+import ./input_table { Table }
+import ./joined_table { Layout }
 import ./network { LossPercent, Percent, Unreliability }
 import ./printing { Stream }
 import ./protocol { Cluster, Delay, Speed, WorkerCount }
@@ -77,7 +77,7 @@ fn generate(shots: Path, defense: Path, options: Generate) {
   }
 }
 
-fn read_table(file: cli.File, wanted: Query) -> input_table.Table {
+fn read_table(file: cli.File, wanted: Query) -> Table {
   text = io.read_text(file.path()) catch e { fail BadInput { message: "{e}" } }
   input_table.parse(text, wanted) catch e { fail BadInput { message: "{file.text()}: {e}" } }
 }
@@ -131,8 +131,8 @@ fn join(shots_file: cli.File, defense_file: cli.File, options: Join) {
   wanted = options.query()
   shots = read_table(shots_file, wanted)
   defense = read_table(defense_file, wanted)
-  columns = joined_table.joined_columns(wanted, shots, defense)
-  check_column_names(columns, wanted)
+  layout = Layout.new(wanted, shots, defense)
+  check_column_names(layout.columns(), wanted)
   out = options.out.path()
   check_out_is_no_input(out, shots_file.path(), defense_file.path())
 
@@ -141,12 +141,7 @@ fn join(shots_file: cli.File, defense_file: cli.File, options: Join) {
   stream = printing.stream_apart_from(out)
   outcome = options.simulate(cluster, input, stream)
 
-  saving.save(out, add => {
-    add(joined_table.header(columns))
-    for part in outcome.parts { joined_table.write_pairs(part.pairs, wanted, add) }
-    joined_table.write_unmatched(outcome.unmatched, wanted, shots, defense, add)
-  })
-
+  saving.save(out, add => layout.write(outcome.parts, outcome.unmatched, add))
   stream.print_checked(report.text(wanted, cluster, outcome))
 }
 
