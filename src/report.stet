@@ -13,57 +13,65 @@ table KeyWord | title: Str {
   key         | "Keys"
 }
 
-fn key_word(wanted: Query) -> KeyWord {
-  if wanted.key_columns == [query.player_column] { :player } else { :key }
-}
-
 // Without a window, each pair that's compared is a row of the table. With one, few may be.
 table Unit    | in_full: Str     | whole: Str {
   pairs       | "pairs"          | "the table"
   comparisons | "pairs compared" | "the comparisons"
 }
 
-fn unit_of(cluster: Cluster) -> Unit {
-  if cluster.window is none { :pairs } else { :comparisons }
+// The words that depend on what was asked for.
+data Wording { key: KeyWord, key_heading: Text, unit: Unit }
+
+fn Wording.new(wanted: Query, cluster: Cluster) -> Wording {
+  Wording {
+    key: if wanted.key_columns == [query.player_column] { :player } else { :key },
+    key_heading: wanted.key_columns.join(" / "),
+    unit: if cluster.window is none { :pairs } else { :comparisons },
+  }
 }
 
 pub fn text(wanted: Query, cluster: Cluster, outcome: Outcome) -> Text {
-  pairs = outcome.parts.sum(part => part.pairs.size)
-  var summary = "Joined {cluster.tables.shots.with_commas()} shots and "
-    + "{cluster.tables.defense.with_commas()} defensive events into {pairs.with_commas()} pairs, "
-    + "in {outcome.ticks.with_commas()} ticks.\n"
-    + "Unmatched shots: {outcome.unmatched.shots.size.with_commas()}. "
-    + "Unmatched defensive events: {outcome.unmatched.defense.size.with_commas()}.\n"
-  if cluster.chosen_piece_limit is not none {
-    most = outcome.counted.largest_rectangle
-    summary += "Most comparisons in one rectangle: {most.with_commas()}.\n"
-  }
-
+  words = Wording.new(wanted, cluster)
   sections = [
-    summary,
-    spread_keys(wanted, cluster, outcome),
-    load(wanted, cluster, outcome),
-    copying(wanted, cluster, outcome.counted),
+    summary(cluster, outcome),
+    spread_keys(words, cluster, outcome),
+    load(words, outcome),
+    copying(words, cluster, outcome.counted),
     faults(outcome),
   ]
 
   sections.join("\n")
 }
 
-fn spread_keys(wanted: Query, cluster: Cluster, outcome: Outcome) -> Text {
+fn summary(cluster: Cluster, outcome: Outcome) -> Text {
+  pairs = outcome.parts.sum(part => part.pairs.size)
+  var section = "Joined {cluster.tables.shots.with_commas()} shots and "
+    + "{cluster.tables.defense.with_commas()} defensive events into {pairs.with_commas()} pairs, "
+    + "in {outcome.ticks.with_commas()} ticks.\n"
+    + "Unmatched shots: {outcome.unmatched.shots.size.with_commas()}. "
+    + "Unmatched defensive events: {outcome.unmatched.defense.size.with_commas()}.\n"
+  if cluster.chosen_piece_limit is not none {
+    most = outcome.counted.largest_rectangle
+    section += "Most comparisons in one rectangle: {most.with_commas()}.\n"
+  }
+
+  section
+}
+
+fn spread_keys(words: Wording, cluster: Cluster, outcome: Outcome) -> Text {
   keys = outcome.counted.by_key
     .filter_map((key, counted) => counted.spread_at.map(estimate => (key, estimate)))
     .sorted_by(((key, _)) => -outcome.grids[key].sizes.seen.pairs())
-  word = key_word(wanted)
-  unit = unit_of(cluster)
-  limit = "{cluster.limit.with_commas()} {unit.in_full}"
-  if keys.is_empty() { return "No {word.name} was spread. The limit is {limit}.\n" }
+  limit = "{cluster.limit.with_commas()} {words.unit.in_full}"
+  if keys.is_empty() {
+    return "No {words.key.name} was spread. The limit is {limit}.\n"
+  }
 
   var rows: List<List<Text>> = [
     [
-      wanted.key_columns.join(" / "),
+      words.key_heading,
       "shots x events",
-      unit.in_full,
+      words.unit.in_full,
       "estimate",
       "reshapes",
       "rectangles",
@@ -87,7 +95,7 @@ fn spread_keys(wanted: Query, cluster: Cluster, outcome: Outcome) -> Text {
     rows.push(numbers([key.label(), "{seen.shots} x {seen.defense}"], figures))
   }
 
-  var section = "{word.title} spread, with the estimate that was over the limit of {limit}\n"
+  var section = "{words.key.title} spread, with the estimate that was over the limit of {limit}\n"
   section += aligned(rows)
   if keys.size > keys_listed {
     section += "and {(keys.size - keys_listed).with_commas()} more\n"
@@ -134,16 +142,15 @@ fn work_by_worker(outcome: Outcome) -> List<Work> {
   lines
 }
 
-fn load(wanted: Query, cluster: Cluster, outcome: Outcome) -> Text {
+fn load(words: Wording, outcome: Outcome) -> Text {
   workers = work_by_worker(outcome)
-  unit = unit_of(cluster)
   var rows: List<List<Text>> = [
     [
       "worker",
-      "{unit.name} kept",
-      "{unit.name} wasted",
+      "{words.unit.name} kept",
+      "{words.unit.name} wasted",
       "rows sent to it",
-      "{unit.name} if not spread",
+      "{words.unit.name} if not spread",
     ],
   ]
   for id, work in workers {
@@ -154,8 +161,8 @@ fn load(wanted: Query, cluster: Cluster, outcome: Outcome) -> Text {
   undivided = workers.map(work => work.if_not_spread)
   var section = "Load\n" + aligned(rows)
   if kept.sum() > 0 {
-    section += "The busiest worker made {busiest_share(kept)} of {unit.whole}. "
-    section += "Dividing by {key_word(wanted).name} alone, one would have made {busiest_share(undivided)}.\n"
+    section += "The busiest worker made {busiest_share(kept)} of {words.unit.whole}. "
+    section += "Dividing by {words.key.name} alone, one would have made {busiest_share(undivided)}.\n"
   }
 
   section
@@ -166,10 +173,10 @@ fn busiest_share(pairs: [Int]) -> Text {
   "{(100.0 * F64(most) / F64(pairs.sum())).to_fixed(1)}%"
 }
 
-fn copying(wanted: Query, cluster: Cluster, counted: Tally) -> Text {
+fn copying(words: Wording, cluster: Cluster, counted: Tally) -> Text {
   total = counted.rows_to_homes + counted.rows_to_joiners
   var section = "Rows sent between workers\n" + aligned([
-    numbers(["to their {key_word(wanted).name}s' homes, with resends"], [counted.rows_to_homes]),
+    numbers(["to their {words.key.name}s' homes, with resends"], [counted.rows_to_homes]),
     numbers(["for rectangles that were kept"], [counted.rows_accepted]),
     numbers(["for rectangles that were taken back"], [counted.rows_taken_back()]),
     numbers(["for rectangles, again after a loss or a crash"], [counted.rows_resent()]),
