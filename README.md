@@ -129,7 +129,7 @@ src/saving.stet writes the files, and src/printing.stet prints the trace and the
 
 src/protocol.stet lists the messages. src/world.stet puts the workers on the machines of
 src/machine.stet and the network of src/network.stet, and src/simulation.stet runs it to the end.
-src/proofs/ and src/counting.stet hold only lemmas. src/end_to_end/ tests the whole command, with a
+src/proofs/ holds only lemmas. src/end_to_end/ tests the whole command, with a
 file for each subject.
 
 ## What's proved, and what's tested

@@ -5,6 +5,7 @@ import ./chaos
 import ./grid { Limit }
 import ./input_table { Table }
 import ./joined_table { Layout }
+import ./lists
 import ./network { LossPercent, Percent, Unreliability }
 import ./printing { Stream }
 import ./protocol { Cluster, Delay, Speed, WorkerCount }
@@ -83,7 +84,7 @@ fn read_table(file: cli.File, wanted: Query) -> Table {
 }
 
 fn check_column_names(columns: [Text], wanted: Query) {
-  if not wanted.allows_repeated_columns and query.first_repeat(columns) is some(column) {
+  if not wanted.allows_repeated_columns and lists.first_repeat(columns) is some(column) {
     fail BadInput { message: "the joined table would have two columns named {column}" }
   }
 }

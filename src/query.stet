@@ -1,4 +1,5 @@
 // What the user asks of a join, and the options that say so.
+import ./lists
 import ./window { Window }
 
 pub const player_column = "player"
@@ -38,7 +39,7 @@ BadQuery is Shown {
 pub fn parse(on: Str? = none, within: Str? = none, keep: Keep? = none) -> Query {
   key_columns = (on else player_column).split(',').map(column => "{column}")
   if key_columns.has("") { fail BadQuery.blank_key_column }
-  if first_repeat(key_columns) is some(column) { fail BadQuery.repeated_key_column(column) }
+  if lists.first_repeat(key_columns) is some(column) { fail BadQuery.repeated_key_column(column) }
   Query {
     key_columns,
     window: within.map(text => parse_window(text, key_columns)),
@@ -58,14 +59,4 @@ fn parse_window(text: Str, key_columns: [Text]) -> ColumnWindow {
   if low > high { fail BadQuery.low_above_high }
   if key_columns.has(column) { fail BadQuery.window_on_key(column) }
   ColumnWindow { column, bounds: Window { low, high } }
-}
-
-pub fn first_repeat(names: [Text]) -> Text? {
-  var seen = Set<Text>()
-  for name in names {
-    if seen.has(name) { return name }
-    seen.add(name)
-  }
-
-  none
 }

@@ -38,7 +38,7 @@ pub fn run<E>(
   claim if succeeds { world.is_join_of(result.parts, input, cluster.window) }
 
   // With no window, the load that's credited to the workers is the joined table itself.
-  claim if succeeds and cluster.window is none { world.keep_all(result.parts) }
+  claim if succeeds and cluster.window is none { world.hold_every_compared_pair(result.parts) }
 
   // Each input row is in some pair or is unmatched, never both, and is listed at most once.
   claim if succeeds {

@@ -2,12 +2,12 @@
 // own together, so they hold whatever is lost, repeated or delayed, and whoever crashes.
 part proofs/pairs_add_up, proofs/rows_arrive
 
-import ./counting
 import ./grid { Grid, Lease, WorkerId }
 import ./job { Output }
 import ./joiner { Ticket }
 import ./machine { Machine, Mishap }
 import ./network { Network }
+import ./proofs/counting
 import ./protocol { Cluster, Letter, Outbox, Tick }
 import ./rectangle { Cell }
 import ./roster { Batch, Group, Roster, defense_of, shots_of }
@@ -21,7 +21,7 @@ import ./worker { Worker }
 pub data Part { worker: WorkerId, compared: Int, pairs: List<Pair> }
 
 // Whether each part's count of pairs compared is its number of rows, as it is with no window.
-pub spec fn keep_all(parts: [Part]) -> Bool {
+pub spec fn hold_every_compared_pair(parts: [Part]) -> Bool {
   every part in parts { part.compared == part.pairs.size }
 }
 
@@ -166,7 +166,7 @@ pub fn World.collect(edit self) -> List<Part> {
   proved require @is_settled()
 
   claim is_join_of(result, @input, @cluster.window)
-  claim if @cluster.window is none { keep_all(result) }
+  claim if @cluster.window is none { hold_every_compared_pair(result) }
 
   var parts = List<Part>()
   for home in 0..@machines.size {
@@ -202,7 +202,10 @@ fn World.collect_home(edit self, home: WorkerId, edit parts: List<Part>) {
   proved require home < @machines.size and @rosters()[home].is_settled()
 
   claim identical(@rosters(), (old self).rosters())
-  claim if @cluster.window is none and keep_all(old parts) { keep_all(parts) }
+  claim if @cluster.window is none and hold_every_compared_pair(old parts) {
+    hold_every_compared_pair(parts)
+  }
+
   claim every pair: Pair {
     times_joined(pair, parts) == times_joined(pair, old parts) + @times_owed(home, pair)
   }
@@ -234,7 +237,10 @@ fn World.collect_group(edit self, home: WorkerId, key: Key, edit parts: List<Par
 
   spec group = (old self).rosters()[home].groups[key]
   claim identical(@rosters(), (old self).rosters())
-  claim if @cluster.window is none and keep_all(old parts) { keep_all(parts) }
+  claim if @cluster.window is none and hold_every_compared_pair(old parts) {
+    hold_every_compared_pair(parts)
+  }
+
   claim every pair: Pair {
     times_joined(pair, parts)
       == times_joined(pair, old parts) + @if_it_fits(pair, group.rows.ways_to_make(pair))

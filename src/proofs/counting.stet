@@ -1,6 +1,6 @@
 // Facts about counting rows, for the proof that each pair appears exactly once. There's no code
 // here.
-import ./table_rows { Key, Row, copies }
+import ../table_rows { Key, Row, copies }
 
 // If some stretches of a table lie from `low` to `high` deep over each position, then between them
 // they hold each kind of row from `low` to `high` times as often as the table does. A stretch
