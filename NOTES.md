@@ -37,23 +37,24 @@ None.
 - A table that lacks a key or window column is refused.
 - Empty lines are skipped, so a blank cell alone on its line has to be written `""`.
 - In a key, blank equals blank. Rows that look alike are still separate rows.
+- A window includes both of its bounds.
 - A window's bounds and values are an optional minus sign and 1 to 18 digits. Blank means empty, so
-  a cell of spaces is bad. A bad value in any row is refused, by the line that its row starts on.
+  a cell of spaces is bad. A bad value in any row is refused, with the line that its row starts on.
 
 ### The joined table
-- It has the key's columns in the order given, then the shot's other columns prefixed `shot_`, then
-  the event's prefixed `defense_`. Cells are written as they came.
+- The key's columns are in the order that `--on` gives. Cells are written as they came.
 - Pairs are grouped by key and rectangle, so their order depends on the run. Unmatched shots come
   before unmatched events.
 - A join that would give two columns one name is refused. The exception is a join with none of
   `--on`, `--window` and `--keep`, whose tables may have several unnamed columns.
 
 ### The report and the trace
-- The report's first line counts the pairs that matched.
-- They show a key as its cells joined by ` / `, and keys that look alike stay apart. The report says
-  "key" for "player" unless the key is just the column `player`.
-- The report lists the ten largest keys that were spread. `estimate` is the one at which a
-  rectangle first left home, and `reshapes` counts the revisions that changed how many were waiting.
+- The report's first line counts the pairs that matched. Its second counts the unmatched rows of
+  both tables, whether or not they're kept.
+- The report and the trace show a key as its cells joined by ` / `, and keys that look alike stay
+  apart. The report says "key" for "player" unless the key is just the column `player`.
+- The report lists the ten largest keys that were spread. `reshapes` counts only the revisions that
+  changed how many rectangles were waiting.
 - Its largest rectangle may be one that stayed at home, and is 0 if there was none.
 - It doesn't count rows or messages that a worker sends to itself. It counts as lost only what the
   network drops, and not what reaches a crashed worker.
@@ -66,17 +67,18 @@ None.
   back. A name such as /dev/stdout or /dev/fd/3 counts as a device, wherever it leads.
 - A command that fails leaves no new file, unless it made one through a link to nothing.
 - If a save fails at its rename or just after, a file that was already replaced is put back as a
-  copy, with a new time. That needs a file that may be read, and a disk that still works. A kill or a
-  power cut between `generate`'s two renames leaves one table new and one old.
+  copy, with a new time. That needs a file that may be read, and a disk that still works. A kill or
+  a power cut between `generate`'s two renames leaves one table new and one old.
 
 ### Spreading and lending
 - A key's estimate is revised when more of that key's rows arrive, and when the last row of all
   does.
-- A square is cut across its shots.
+- A rectangle that's expected to be too large is halved until it fits. A square is cut across its
+  shots.
 - A key under the limit is joined at home, even if that worker is slow or down for a while. If a key
   was spread and then turns out to be small, the rectangles that were already lent stand, and the
   rest are joined at home.
-- Workers compare all of a rectangle's pairs, even those with a blank window value.
+- Workers compare even the pairs that have a blank window value, and hold only those that fit.
 - A home lends a worker more only while that worker owes it less than a round trip's work, or else
   fewer than eight rectangles and fewer pairs than one rectangle may have.
 
@@ -85,7 +87,8 @@ None.
   writes in a tick is on its disk before its messages leave, so no write is torn.
 - A slow worker runs at an eighth of its speed. A crash or a slowdown lasts up to 30 round trips,
   and one that overlaps another on the same worker is still counted.
-- A worker is silent after five round trips without a message, and is given one more each time.
+- A worker is silent after five round trips without a message, and its rectangles are reassigned.
+  It's given one more round trip each time.
 - A rectangle is divided if its worker needs over twice as long as a healthy one would from the
   start, and another worker can help. What the slow worker had joined of it is wasted.
 - The load needn't stay even on a very bad network, where a home takes the other workers for silent
